@@ -1,0 +1,52 @@
+// The yard, its tiles and the compass.
+
+pub const max_side = 1000
+
+pub type Side = Int where 1 <= it <= max_side
+
+// Column 1 is at the west fence, and row 1 is at the north fence.
+pub data Tile { column: Int, row: Int }
+
+pub Tile is Shown {
+  fn text(self) -> Text { "{@column},{@row}" }
+}
+
+pub data Offset { east: Int, south: Int }
+
+pub fn Tile.plus(self, offset: Offset) -> Tile {
+  Tile { column: @column + offset.east, row: @row + offset.south }
+}
+
+pub fn Tile.offset_to(self, other: Tile) -> Offset {
+  Offset { east: other.column - @column, south: other.row - @row }
+}
+
+// The cases go clockwise.
+pub table Direction | eastward: Int | southward: Int {
+  north             | 0             | -1
+  northeast         | 1             | -1
+  east              | 1             | 0
+  southeast         | 1             | 1
+  south             | 0             | 1
+  southwest         | -1            | 1
+  west              | -1            | 0
+  northwest         | -1            | -1
+}
+
+pub fn Direction.times(self, steps: Int) -> Offset {
+  Offset { east: @eastward * steps, south: @southward * steps }
+}
+
+pub data Yard { columns: Side, rows: Side }
+
+pub fn Yard.has(self, tile: Tile) -> Bool {
+  1 <= tile.column <= @columns and 1 <= tile.row <= @rows
+}
+
+test "a yard's tiles are counted from 1" {
+  yard = Yard { columns: 3, rows: 2 }
+  expect yard.has(Tile { column: 1, row: 1 }) and yard.has(Tile { column: 3, row: 2 })
+  for (column, row) in [(0, 1), (1, 0), (4, 2), (3, 3)] {
+    expect not yard.has(Tile { column, row })
+  }
+}
