@@ -43,6 +43,8 @@ pub fn Yard.has(self, tile: Tile) -> Bool {
   1 <= tile.column <= @columns and 1 <= tile.row <= @rows
 }
 
+pub fn Yard.mirror(self, tile: Tile) -> Tile { Tile { ..tile, column: @columns + 1 - tile.column } }
+
 test "a yard's tiles are counted from 1" {
   yard = Yard { columns: 3, rows: 2 }
   expect yard.has(Tile { column: 1, row: 1 }) and yard.has(Tile { column: 3, row: 2 })

@@ -1,0 +1,87 @@
+fn tile(column: Int, row: Int) -> Tile { Tile { column, row } }
+
+// Draws the mat in a yard of 9 by 5, with `@` for its middle.
+fn sketch(spread_mat: Mat?) -> Text {
+  mat = spread_mat else return "nothing"
+  expect mat.tiles.all(covered => Yard { columns: 9, rows: 5 }.has(covered))
+  List
+    .filled_by(5, row => {
+      List
+        .filled_by(9, column => {
+          here = tile(column + 1, row + 1)
+          if here == mat.middle { "@" } else if mat.tiles.has(here) { "x" } else { "." }
+        })
+        .join("")
+    })
+    .join("\n")
+}
+
+test "an even side has its extra tile to the east or the south" {
+  expect sketch(spread(:square, :upright(tile(3, 2), 4, 2))) == """
+    .........
+    .x@xx....
+    .xxxx....
+    .........
+    .........
+    """
+}
+
+test "a round mat" {
+  expect sketch(spread(:round, :upright(tile(5, 3), 9, 5))) == """
+    ..xxxxx..
+    xxxxxxxxx
+    xxxx@xxxx
+    xxxxxxxxx
+    ..xxxxx..
+    """
+}
+
+test "a leaf comes to a point at each tip" {
+  expect sketch(spread(:leaf, :stretched(tile(1, 3), tile(9, 3), 5))) == """
+    ..xxxxx..
+    .xxxxxxx.
+    xxxx@xxxx
+    .xxxxxxx.
+    ..xxxxx..
+    """
+}
+
+test "a crescent bows to the right of the line from tip to tip" {
+  expect sketch(spread(:crescent, :stretched(tile(9, 5), tile(1, 5), 4))) == """
+    .........
+    ...xxx...
+    .xxxxxxx.
+    xxxx@xxxx
+    x.......x
+    """
+  expect spread(:crescent, :upright(tile(5, 3), 9, 3))?.tiles
+    == spread(:crescent, :stretched(tile(1, 2), tile(9, 2), 3))?.tiles
+}
+
+test "a mat may lie at a slant, and be mirrored" {
+  mat = spread(:square, :stretched(tile(1, 1), tile(5, 5), 1))
+  expect sketch(mat.map(it => it.mirrored(Yard { columns: 9, rows: 5 }))) == """
+    ........x
+    .......x.
+    ......@..
+    .....x...
+    ....x....
+    """
+}
+
+type Small = Int where 1 <= it <= 12
+
+test "a square mat has exactly the size that it's given" (columns: Small, rows: Small) {
+  expect spread(:square, :upright(tile(20, 20), columns, rows))?.tiles.size == columns * rows
+}
+
+test "a stretched mat covers both of its tips, and its middle" (
+  shape: Shape,
+  column: Small,
+  row: Small,
+  width: Small,
+) {
+  (from, to) = (tile(6, 6), tile(column, row))
+  mat = spread(shape, :stretched(from, to, width)) else panic("it covers nothing")
+  expect mat.tiles.has(from) and mat.tiles.has(to) and mat.tiles.has(mat.middle)
+}
