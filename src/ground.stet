@@ -45,6 +45,14 @@ pub fn Yard.has(self, tile: Tile) -> Bool {
 
 pub fn Yard.mirror(self, tile: Tile) -> Tile { Tile { ..tile, column: @columns + 1 - tile.column } }
 
+// Makes a value for each tile, in rows from north to south.
+pub fn Yard.grid<T>(self, make: fn(Tile) -> T) -> List<List<T>> {
+  List.filled_by(@rows, y => List.filled_by(@columns, x => make(Tile {
+    column: x + 1,
+    row: y + 1,
+  })))
+}
+
 test "a yard's tiles are counted from 1" {
   yard = Yard { columns: 3, rows: 2 }
   expect yard.has(Tile { column: 1, row: 1 }) and yard.has(Tile { column: 3, row: 2 })
