@@ -13,6 +13,9 @@ pub Tile is Shown {
 
 pub data Offset { east: Int, south: Int }
 
+// A diagonal step counts as one.
+pub fn Offset.steps(self) -> Int { max(@east.abs(), @south.abs()) }
+
 pub fn Tile.plus(self, offset: Offset) -> Tile {
   Tile { column: @column + offset.east, row: @row + offset.south }
 }
