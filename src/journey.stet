@@ -65,7 +65,9 @@ pub fn Journey.now(self) -> Stance { @stances[@stances.size - 1] }
 pub fn Journey.walk(edit self, offset: Offset) {
   claim fails == not @yard.has((old self).now().tile.plus(offset))
   claim if succeeds { @now().tile == (old self).now().tile.plus(offset) }
-  claim if succeeds { @now().beat == (old self).now().beat + offset.steps() * @pace }
+  claim if succeeds {
+    @now().beat == (old self).now().beat + offset.steps() * @pace
+  }
 
   if not @yard.has(@now().tile.plus(offset)) { fail Obstacle.fence }
 

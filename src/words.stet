@@ -1,0 +1,107 @@
+// Splits a program into lines of words, and reads a line a word at a time.
+import unicode
+
+// What's wrong with a program, in a plain sentence.
+pub data Mistake { line: Int, explanation: Text }
+
+pub const max_number = 1_000_000
+
+// These only make a line read well, so they mean nothing wherever they stand.
+const courtesies = ["the", "a", "and", "then", "please"]
+
+pub type Line { pub readonly number: Int, words: List<Text>, next: Size = 0 }
+
+// Leaves out comments, and lines that have no words.
+pub fn lines(source: [u8]) -> List<Line> {
+  without_mark = source.strip_prefix("\u{feff}") else source
+  var found = List<Line>(), number = 0
+  for bytes in without_mark.split('\n') {
+    number += 1
+    text = bytes.utf8() else fail Mistake { line: number, explanation: "This isn't UTF-8 text." }
+    words = split_words(text.cut('#').0)
+    if not words.is_empty() { found.push(Line { number, words }) }
+  }
+
+  found
+}
+
+fn split_words(text: Str) -> List<Text> {
+  var words = List<Text>()
+  for piece in text.replace(",", " ").words() {
+    word = without_stops(piece)
+    if not word.is_empty() and not courtesies.has(word.lower_ascii()) { words.push(word) }
+  }
+
+  words
+}
+
+// A stop anywhere but at the end is kept, so that "2.5" and ".5" aren't read as whole numbers.
+fn without_stops(word: Str) -> Str {
+  var end = word.size
+  while end > 0 and word[end - 1] is '.' | '!' | ':' | ';' { end -= 1 }
+  word[..end]
+}
+
+// Two names are the same if their keys are.
+pub fn key(name: Str) -> Text { unicode.name_key(name) }
+
+pub fn Line.mistake(self, explanation: Str) -> Mistake { Mistake { line: @number, explanation } }
+
+pub fn Line.is_done(self) -> Bool { @next == @words.size }
+
+// Says that `wanted` should have come next.
+pub fn Line.lacks(self, wanted: Str) -> Mistake {
+  @mistake(match @words.get(@next) {
+    some(word) => "I expected {wanted}, but found \"{word}\"."
+    none => "I expected {wanted}, but the line ended."
+  })
+}
+
+// Moves past the phrase if all of it comes next, in any case.
+pub fn Line.eat(edit self, phrase: Str) -> Bool {
+  var at = @next
+  for wanted in phrase.words() {
+    word = @words.get(at) else return false
+    if not word.equals_no_case_ascii(wanted) { return false }
+    at += 1
+  }
+
+  @next = at
+  true
+}
+
+pub fn Line.demand(edit self, phrase: Str) {
+  for wanted in phrase.words() {
+    if not @eat(wanted) { fail @lacks("\"{wanted}\"") }
+  }
+}
+
+// Reads a unit such as "beat" or "beats", whichever number came before it.
+pub fn Line.demand_unit(edit self, unit: Str) {
+  if not @eat(unit) { @demand("{unit}s") }
+}
+
+pub fn Line.finish(self) {
+  if not @is_done() { fail @lacks("the end of the line") }
+}
+
+pub fn Line.is_at_number(self) -> Bool { @words.get(@next) is some(word) and word[0].is_digit() }
+
+// `what` describes the number, as in "a number of steps".
+pub fn Line.read_number(edit self, what: Str, most: Int = max_number) -> Int {
+  claim if succeeds { 1 <= result <= most }
+
+  if @words.get(@next)?.to_int() is some(number) and 1 <= number <= most {
+    @next += 1
+    return number
+  }
+
+  fail @lacks("{what} from 1 to {most}")
+}
+
+// A name is one word, which doesn't begin with a digit.
+pub fn Line.read_name(edit self, what: Str) -> Text {
+  if @is_done() or @is_at_number() { fail @lacks(what) }
+  @next += 1
+  @words[@next - 1]
+}

@@ -1,0 +1,40 @@
+fn first_line(text: Str) -> Line { lines(text)[0] }
+
+test "punctuation, courtesies and comments are left out" {
+  found = lines("\u{feff}# Dusk\r\n\r\nIna, please walk to 3,4 and then wait!  # softly\r\n")
+  expect found.map(line => (line.number, line.words.join(" "))) == [(3, "Ina walk to 3 4 wait")]
+}
+
+test "a phrase is only eaten whole" {
+  var line = first_line("Walk To the moon")
+  expect not line.eat("walk home")
+  expect line.eat("walk to")
+  expect line.finish() fails Mistake {
+    line: 1,
+    explanation: `I expected the end of the line, but found "moon".`,
+  }
+
+  expect line.read_name("a mat") == "moon"
+  expect line.demand("now") fails Mistake {
+    line: 1,
+    explanation: `I expected "now", but the line ended.`,
+  }
+}
+
+test "a number is whole and in range" {
+  var fine = first_line("1 9.")
+  expect fine.read_number("a size", 9) == 1 and fine.read_number("a size", 9) == 9
+
+  word = each("0", "10", "-1", "2.5", ".5", "two", "99999999999999999999")
+  var line = first_line(word)
+  expect line.read_number("a size", 9) fails Mistake {
+    line: 1,
+    explanation: "I expected a size from 1 to 9, but found \"{word}\".",
+  }
+}
+
+test "names match in any case" { expect key("ÅSA") == key("åsa") and key("Ina") != key("Una") }
+
+test "a line that isn't text is named" {
+  expect lines(concat(["ok\n", [u8(255)]])) fails Mistake { line: 2, .. }
+}
