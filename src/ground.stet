@@ -46,6 +46,10 @@ pub fn Yard.has(self, tile: Tile) -> Bool {
   1 <= tile.column <= @columns and 1 <= tile.row <= @rows
 }
 
+pub fn Yard.is_on_edge(self, tile: Tile) -> Bool {
+  @has(tile) and (tile.column == 1 or tile.column == @columns or tile.row == 1 or tile.row == @rows)
+}
+
 pub fn Yard.mirror(self, tile: Tile) -> Tile { Tile { ..tile, column: @columns + 1 - tile.column } }
 
 // Makes a value for each tile, in rows from north to south.

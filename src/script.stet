@@ -1,0 +1,148 @@
+// Reads a program. What it says is checked here, and whether it can be done is checked in evening.
+import ./ground { Direction, Side, Tile, Yard }
+import ./journey { Pace }
+import ./mats { Layout, Mat, Shape }
+import ./names { Names }
+import ./storm { Storm }
+import ./words { Line, Mistake }
+
+pub data Grandmother { door: Tile, pace: Pace }
+
+// Each list is in the same order as its names.
+pub data Script {
+  yard: Yard,
+  storm: Storm,
+  mats: List<Mat> = [],
+  mat_names: Names = Names("mat"),
+  grandmothers: List<Grandmother> = [],
+  grandmother_names: Names = Names("grandmother"),
+}
+
+pub fn read(source: [u8]) -> Script {
+  var lines = words.lines(source)
+  if lines.is_empty() { fail Mistake { line: 1, explanation: yard_comes_first } }
+  yard = read_yard(edit lines[0])
+  if lines.size == 1 { fail lines[0].mistake(storm_comes_second) }
+  var script = Script { yard, storm: read_storm(edit lines[1]) }
+
+  for edit line in lines[2..] {
+    if line.eat("spread") {
+      script.read_mat(edit line)
+    } else if line.eat("grandmother") {
+      script.read_grandmother(edit line)
+    } else if line.eat("yard") or line.eat("storm") {
+      fail line.mistake("There's only one yard and one storm, and they come first.")
+    } else {
+      fail line.lacks(`"Spread" or "Grandmother"`)
+    }
+
+    line.finish()
+  }
+
+  script
+}
+
+const yard_comes_first = `Begin with the yard, as in "The yard is 40 by 30."`
+const storm_comes_second = `The storm comes after the yard, as in "The storm comes from the west."`
+
+// The yard is 40 by 30.
+fn read_yard(edit line: Line) -> Yard {
+  if not line.eat("yard") { fail line.mistake(yard_comes_first) }
+  line.demand("is")
+  columns = read_side(edit line)
+  line.demand("by")
+  rows = read_side(edit line)
+  line.finish()
+  Yard { columns, rows }
+}
+
+// The storm comes from the west, crossing in 20 beats.
+fn read_storm(edit line: Line) -> Storm {
+  if not line.eat("storm") { fail line.mistake(storm_comes_second) }
+  line.demand("comes from")
+  from = read_direction(edit line)
+  crossing = if line.eat("crossing in") { read_beats(edit line) } else { 0 }
+  line.finish()
+  Storm { from, crossing: u32(crossing) }
+}
+
+// Grandmother Ina comes out at 20,30, and takes 2 beats a step.
+fn Script.read_grandmother(edit self, edit line: Line) {
+  name = @grandmother_names.introduce(edit line)
+  line.demand("comes out at")
+  door = read_tile(edit line, @yard)
+  if not @yard.is_on_edge(door) {
+    fail line.mistake("{name}'s door has to be on the edge of the yard, and {door} isn't.")
+  }
+
+  line.demand("takes")
+  pace = read_beats(edit line)
+  line.demand("step")
+  @grandmothers.push(Grandmother { door, pace })
+}
+
+// Spread the moon, round, 9 by 9, at 20,10.
+// Spread the left-wing, a leaf, 7 wide, from 19,15 to 3,4.
+// Spread the right-wing opposite the left-wing.
+fn Script.read_mat(edit self, edit line: Line) {
+  name = @mat_names.introduce(edit line)
+  mat = if line.eat("opposite") {
+    twin = @mats.get(@mat_names.look_up(edit line))
+      else fail line.mistake("The {name} can't lie opposite itself.")
+    twin.mirrored(@yard)
+  } else {
+    shape = read_shape(edit line)
+    mats.spread(shape, read_layout(edit line, @yard))
+      else fail line.mistake("The {name} is too thin to cover a tile.")
+  }
+
+  if mat.tiles.first_where(tile => not @yard.has(tile)) is some(outside) {
+    fail line.mistake("The {name} doesn't fit in the yard. It would reach {outside}.")
+  }
+
+  @mats.push(mat)
+}
+
+fn read_shape(edit line: Line) -> Shape {
+  for shape in Shape.all {
+    if line.eat(shape.name) { return shape }
+  }
+
+  fail line.lacks("a shape (square, round, leaf or crescent)")
+}
+
+fn read_layout(edit line: Line, yard: Yard) -> Layout {
+  width = read_side(edit line)
+  if line.eat("by") {
+    rows = read_side(edit line)
+    line.demand("at")
+    return :upright(read_tile(edit line, yard), width, rows)
+  }
+
+  if not line.eat("wide") { fail line.lacks(`"by" or "wide"`) }
+  line.demand("from")
+  from = read_tile(edit line, yard)
+  line.demand("to")
+  :stretched(from, read_tile(edit line, yard), width)
+}
+
+fn read_side(edit line: Line) -> Side { line.read_number("a size", ground.max_side) }
+
+fn read_tile(edit line: Line, yard: Yard) -> Tile {
+  column = line.read_number("a column", yard.columns)
+  Tile { column, row: line.read_number("a row", yard.rows) }
+}
+
+fn read_direction(edit line: Line) -> Direction {
+  for direction in Direction.all {
+    if line.eat(direction.name) { return direction }
+  }
+
+  fail line.lacks("a direction, such as north or southwest")
+}
+
+fn read_beats(edit line: Line) -> Int {
+  beats = line.read_number("a number of beats")
+  line.demand_unit("beat")
+  beats
+}

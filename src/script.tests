@@ -1,0 +1,70 @@
+const opening = "The yard is 20 by 10.\nThe storm comes from the west.\n"
+
+fn tile(column: Int, row: Int) -> Tile { Tile { column, row } }
+
+fn complaint(source: Str) -> Text {
+  _ = read(source) catch mistake { return "{mistake.line}: {mistake.explanation}" }
+  "nothing is wrong"
+}
+
+test "a yard is laid out" {
+  script = read("""
+    The yard is 20 by 10.
+    The storm comes from the northeast, crossing in 12 beats.
+    Spread the moon, round, 3 by 1, at 5,2.
+    Spread the sun opposite the Moon.
+    Spread the reed, a leaf, 1 wide, from 1,1 to 1,2.
+    Grandmother Ina comes out at 10,10, and takes 2 beats a step.
+    """)
+  expect script.yard == Yard { columns: 20, rows: 10 }
+  expect script.storm == Storm { from: :northeast, crossing: 12 }
+  expect script.mats.map(mat => "{mat.tiles}")
+    == ["[4,2, 5,2, 6,2]", "[17,2, 16,2, 15,2]", "[1,1, 1,2]"]
+  expect script.grandmothers == [Grandmother { door: tile(10, 10), pace: 2 }]
+}
+
+test "the yard comes first, and then the storm" {
+  expect complaint("") == "1: {yard_comes_first}"
+  expect complaint("\nThe storm comes from the west.") == "2: {yard_comes_first}"
+  expect complaint("The yard is 2 by 2.") == "1: {storm_comes_second}"
+  expect complaint("The yard is 2 by 2.\nIna, come home!") == "2: {storm_comes_second}"
+  expect complaint("The yard is 1001 by 2.")
+    == `1: I expected a size from 1 to 1000, but found "1001".`
+  expect complaint("The yard is 2 by 2.\nThe storm comes from the sea.")
+    == `2: I expected a direction, such as north or southwest, but found "sea".`
+}
+
+test "a mistake in laying out the yard is explained" {
+  (source, expected) = each(
+    ("The yard is 2 by 2.", "3: There's only one yard and one storm, and they come first."),
+    (
+      "Spread the moon, round, 5 by 5, at 2,5.",
+      "3: The moon doesn't fit in the yard. It would reach 0,4.",
+    ),
+    (
+      "Spread the moon, round, 5 by 5, at 5,11.",
+      `3: I expected a row from 1 to 10, but found "11".`,
+    ),
+    ("Spread the moon, round, 5 at 5,5.", `3: I expected "by" or "wide", but found "at".`),
+    (
+      "Spread the moon, oval",
+      `3: I expected a shape (square, round, leaf or crescent), but found "oval".`,
+    ),
+    ("Spread the moon opposite the moon.", "3: The moon can't lie opposite itself."),
+    ("Spread the moon opposite the sun.", "3: No mat called sun comes before this line."),
+    ("Spread it", `3: "it" has a meaning already, so it can't be a name.`),
+    (
+      "Spread dot, square, 1 by 1, at 1,1.\nSpread Dot",
+      "4: There's already a mat called Dot, on line 3.",
+    ),
+    (
+      "Grandmother Ina comes out at 5,5",
+      "3: Ina's door has to be on the edge of the yard, and 5,5 isn't.",
+    ),
+    (
+      "Grandmother Ina comes out at 1,5, and takes 0 beats a step.",
+      `3: I expected a number of beats from 1 to 1000000, but found "0".`,
+    ),
+  )
+  expect complaint(opening + source) == expected
+}
