@@ -1,4 +1,6 @@
 // Reads a program. What it says is checked here, and whether it can be done is checked in evening.
+part calls
+
 import ./ground { Direction, Side, Tile, Yard }
 import ./journey { Pace }
 import ./mats { Layout, Mat, Shape }
@@ -8,7 +10,7 @@ import ./words { Line, Mistake }
 
 pub data Grandmother { door: Tile, pace: Pace }
 
-// Each list is in the same order as its names.
+// The mats and the grandmothers are in the same order as their names.
 pub data Script {
   yard: Yard,
   storm: Storm,
@@ -16,6 +18,7 @@ pub data Script {
   mat_names: Names = Names("mat"),
   grandmothers: List<Grandmother> = [],
   grandmother_names: Names = Names("grandmother"),
+  calls: List<Call> = [],
 }
 
 pub fn read(source: [u8]) -> Script {
@@ -33,7 +36,7 @@ pub fn read(source: [u8]) -> Script {
     } else if line.eat("yard") or line.eat("storm") {
       fail line.mistake("There's only one yard and one storm, and they come first.")
     } else {
-      fail line.lacks(`"Spread" or "Grandmother"`)
+      script.read_call(edit line)
     }
 
     line.finish()

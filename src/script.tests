@@ -68,3 +68,39 @@ test "a mistake in laying out the yard is explained" {
   )
   expect complaint(opening + source) == expected
 }
+
+const household = opening + """
+  Spread the moon, round, 3 by 3, at 5,5.
+  Grandmother Ina comes out at 1,5, and takes 1 beat a step.
+
+  """
+
+fn acts(call: Str) -> List<Act> { read(household + call).calls[0].errands.map(it => it.act) }
+
+test "a call is read as a list of errands" {
+  expect acts("Ina, walk 3 east, then walk 2 south by 1 west, and walk to 4,4.") == [
+    :walk([Leg { steps: 3, direction: :east }]),
+    :walk([Leg { steps: 2, direction: :south }, Leg { steps: 1, direction: :west }]),
+    :walk_to(tile(4, 4)),
+  ]
+  expect acts("Ina, walk to the moon, lift it, roll it up, unroll it, and come home!")
+    == [:walk_to_mat(0), :lift(0), :roll_up, :unroll, :come_home]
+  expect acts("INA, wait 1 beat, and wait until beat 9.") == [:wait(1), :wait_until(9)]
+}
+
+test "to fetch a mat is to walk to it, lift it and come home" {
+  expect acts("Ina, fetch the moon!") == [:walk_to_mat(0), :lift(0), :roll_up, :come_home]
+  expect acts("Ina, fetch the moon overhead!") == [:walk_to_mat(0), :lift(0), :come_home]
+}
+
+test "a mistake in a call is explained" {
+  (call, expected) = each(
+    ("Oma, come home!", "No grandmother called Oma comes before this line."),
+    ("Ina!", "I expected {any_errand}, but the line ended."),
+    ("Ina, fly!", "I expected {any_errand}, but found \"fly\"."),
+    ("Ina, lift it!", `I can't tell which mat "it" is, since this line hasn't named one.`),
+    ("Ina, walk to 21,1.", `I expected a column from 1 to 20, but found "21".`),
+    ("Ina, wait 3 hours.", `I expected "beats", but found "hours".`),
+  )
+  expect complaint(household + call) == "5: {expected}"
+}
