@@ -12,7 +12,12 @@ pub data Load { mat: Int, lifted_at: Tile, is_overhead: Bool }
 // Where she is and what she holds, from this beat until her next stance.
 pub data Stance { beat: Int, tile: Tile, load: Load? }
 
-pub type Obstacle = fence | out_of_reach | arms_full(mat: Int) | empty_handed | too_late
+pub type Obstacle =
+  | fence(beyond: Tile)
+  | out_of_reach(mat: Int)
+  | arms_full(held: Int)
+  | empty_handed
+  | too_late(beat: Int)
 
 pub type Journey {
   pub readonly yard: Yard,
@@ -69,7 +74,8 @@ pub fn Journey.walk(edit self, offset: Offset) {
     @now().beat == (old self).now().beat + offset.steps() * @pace
   }
 
-  if not @yard.has(@now().tile.plus(offset)) { fail Obstacle.fence }
+  goal = @now().tile.plus(offset)
+  if not @yard.has(goal) { fail Obstacle.fence(goal) }
 
   steps = offset.steps()
   var east_due = steps / 2, south_due = steps / 2
@@ -109,7 +115,7 @@ pub fn Journey.walk_to(edit self, tile: Tile) { @walk(@now().tile.offset_to(tile
 
 pub fn Journey.wait_until(edit self, beat: Int) {
   now = @now()
-  if beat < now.beat { fail Obstacle.too_late }
+  if beat < now.beat { fail Obstacle.too_late(beat) }
   @stances.push(Stance { ..now, beat })
 }
 
@@ -120,7 +126,7 @@ pub fn Journey.lift(edit self, mat: Int) {
 
   now = @now()
   if now.load is some(held) { fail Obstacle.arms_full(held.mat) }
-  if not @mats[mat].tiles.has(now.tile) { fail Obstacle.out_of_reach }
+  if not @mats[mat].tiles.has(now.tile) { fail Obstacle.out_of_reach(mat) }
   @stances.push(Stance { ..now, load: Load { mat, lifted_at: now.tile, is_overhead: true } })
 }
 

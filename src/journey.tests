@@ -37,11 +37,11 @@ test "she carries a mat home" {
 
 test "each obstacle stops her" {
   var her = Journey(yard, one_mat, tile(3, 1), 1)
-  expect her.walk(Offset { east: 0, south: -1 }) fails :fence
+  expect her.walk(Offset { east: 0, south: -1 }) fails :fence(Tile { column: 3, row: 0 })
   expect her.hold(true) fails :empty_handed
   her.walk_to(tile(3, 2))
-  expect her.lift(0) fails :out_of_reach
-  expect her.wait_until(0) fails :too_late
+  expect her.lift(0) fails :out_of_reach(0)
+  expect her.wait_until(0) fails :too_late(0)
   her.walk_to(tile(3, 3))
   her.lift(0)
   expect her.lift(0) fails :arms_full(0)
