@@ -1,4 +1,4 @@
-// Reads the calls that send grandmothers on their errands.
+// Reads the calls that send grandmothers on their errands, and the routes that they're taught.
 part of script
 
 pub data Call { grandmother: Int, line: Int, errands: List<Errand> }
@@ -15,13 +15,46 @@ pub type Act =
   | wait(beats: Int)
   | wait_until(beat: Int)
   | come_home
+  | follow(route: Int, Manner)
 
-const any_errand = "an errand (fetch, walk, lift, roll it up, unroll it, wait or come home)"
+// How a route is followed. Its turns are in eighths of a circle, clockwise.
+pub data Manner {
+  times: Int = 1,
+  facing: Direction = :north,
+  turn_each_time: Int = 0,
+  is_growing: Bool = false,
+  reflection: Bearing = Bearing {},
+}
+
+// The reflection comes last, so that it mirrors the turns as well as the steps. Rounds count
+// from 0.
+pub fn Manner.bearing(self, round: Int) -> Bearing {
+  Bearing {
+    scale: if @is_growing { round + 1 } else { 1 },
+    eighths: Int(@facing) + @turn_each_time * round,
+  }.inside(@reflection)
+}
+
+const any_errand = "an errand (fetch, walk, follow, lift, roll it up, unroll it, wait or come home)"
 
 // Ina, walk to the moon, lift it, and come home!
 fn Script.read_call(edit self, edit line: Line) {
   grandmother = @grandmother_names.look_up(edit line)
   @calls.push(Call { grandmother, line: line.number, errands: @read_errands(edit line) })
+}
+
+// Teach the zigzag:
+//   Walk 2 northeast, then walk 2 northwest.
+fn Script.read_route(edit self, edit paragraph: Paragraph) {
+  name = @route_names.introduce(edit paragraph.head)
+  paragraph.head.finish()
+  if paragraph.body.is_empty() {
+    fail paragraph.head.mistake("The {name} needs errands, on indented lines under this one.")
+  }
+
+  var errands = List<Errand>()
+  for edit line in paragraph.body { errands.append(@read_errands(edit line)) }
+  @routes.push(errands)
 }
 
 // Reads the rest of the line, which has at least one errand.
@@ -49,6 +82,15 @@ fn Script.read_acts(self, edit line: Line, edit last_mat: Int?) -> List<Act> {
   }
 
   if line.eat("walk") { return [:walk(read_legs(edit line))] }
+  if line.eat("follow") {
+    route = @route_names.look_up(edit line)
+    if route == @routes.size {
+      fail line.mistake("A route can't follow itself, or it would never end.")
+    }
+
+    return [:follow(route, read_manner(edit line))]
+  }
+
   if line.eat("lift") { return [:lift(@read_mat_name(edit line, edit last_mat))] }
   if line.eat("roll it up") { return [:roll_up] }
   if line.eat("unroll it") { return [:unroll] }
@@ -67,6 +109,47 @@ fn Script.read_mat_name(self, edit line: Line, edit last_mat: Int?) -> Int {
   if not line.eat("it") { last_mat = @mat_names.look_up(edit line) }
   last_mat
     else fail line.mistake(`I can't tell which mat "it" is, since this line hasn't named one.`)
+}
+
+// 4 times, facing east, turning right, growing, mirrored, upside down
+fn read_manner(edit line: Line) -> Manner {
+  var manner = Manner {}, said = Set<Text>()
+  loop {
+    aspect = if line.is_at_number() {
+      manner.times = line.read_number("a number of times")
+      line.demand_unit("time")
+      "how many times to go"
+    } else if line.eat("facing") {
+      manner.facing = read_direction(edit line)
+      "which way to face"
+    } else if line.eat("turning") {
+      manner.turn_each_time = 2 * read_hand(edit line)
+      "how to turn"
+    } else if line.eat("veering") {
+      manner.turn_each_time = read_hand(edit line)
+      "how to turn"
+    } else if line.eat("growing") {
+      manner.is_growing = true
+      "to grow"
+    } else if line.eat("mirrored") {
+      manner.reflection = manner.reflection.inside(bearing.mirrored)
+      "to mirror the route"
+    } else if line.eat("upside down") {
+      manner.reflection = manner.reflection.inside(bearing.upside_down)
+      "to go upside down"
+    } else {
+      return manner
+    }
+
+    if not said.add(aspect) { fail line.mistake("This errand says twice {aspect}.") }
+  }
+}
+
+// Returns 1 for clockwise, and -1 for the other way.
+fn read_hand(edit line: Line) -> Int {
+  if line.eat("right") { return 1 }
+  if line.eat("left") { return -1 }
+  fail line.lacks(`"left" or "right"`)
 }
 
 // 5 north by 2 east

@@ -1,11 +1,15 @@
 // Carries out a script's errands, or explains the one that can't be done.
-import ./ground { Offset, Tile }
+import ./bearing { Bearing }
+import ./ground { Offset }
 import ./journey { Journey, Obstacle }
-import ./script { Act, Leg, Script }
+import ./script { Act, Call, Errand, Leg, Script }
 import ./words { Mistake }
 
-// Who is doing an errand, and the line that it's written on.
-pub data Doing { grandmother: Int, line: Int }
+// A few lines of routes inside routes could otherwise ask for more steps than memory can hold.
+const max_effort = 1_000_000
+
+// Who is doing an errand, the line that it's written on, and the line of the call that led to it.
+pub data Doing { grandmother: Int, line: Int, call_line: Int }
 
 pub data Lift { by: Doing, beat: Int }
 
@@ -21,7 +25,7 @@ pub type Evening {
 
 // An evening that's under way. Each grandmother keeps her own time, so the calls can be taken in
 // the order that they're written. She only affects the others by getting to a mat first.
-data Chores { plan: read Script, journeys: List<Journey>, lifts: List<Lift?> }
+data Chores { plan: read Script, journeys: List<Journey>, lifts: List<Lift?>, effort: Int = 0 }
 
 pub fn pass(plan: Script) -> Evening {
   var chores = Chores {
@@ -30,11 +34,7 @@ pub fn pass(plan: Script) -> Evening {
     lifts: List.filled(plan.mats.size, none),
   }
 
-  for call in plan.calls {
-    for errand in call.errands {
-      chores.perform(Doing { grandmother: call.grandmother, line: errand.line }, errand.act)
-    }
-  }
+  for call in plan.calls { chores.answer(call) }
 
   var lifts = List<Lift>()
   for mat, lift in chores.lifts { lifts.push(lift else fail left_out(plan, mat)) }
@@ -58,10 +58,32 @@ fn left_out(plan: Script, mat: Int) -> Mistake {
   }
 }
 
-fn Chores.perform(edit self, doing: Doing, act: Act) {
+fn Chores.answer(edit self, call: Call) {
+  doing = Doing { grandmother: call.grandmother, line: call.line, call_line: call.line }
+  @run(doing, call.errands, Bearing {}) catch TooDeep(_) {
+    fail @refusal(doing, "can't keep track of so many routes, each inside another")
+  }
+}
+
+fn Chores.run(edit self, caller: Doing, errands: [Errand], outer: Bearing) {
+  max_depth 200
+
+  for errand in errands {
+    doing = Doing { ..caller, line: errand.line }
+    @perform(doing, errand.act, outer)
+    if errand.act is :follow(route, manner) {
+      for round in 0..manner.times {
+        @run(doing, @plan.routes[route], manner.bearing(round).inside(outer))
+      }
+    }
+  }
+}
+
+fn Chores.perform(edit self, doing: Doing, act: Act, route_bearing: Bearing) {
   edit her = @journeys[doing.grandmother]
+  stances_before = her.stances.size
   match act {
-    :walk(legs) => her.walk(total(legs))
+    :walk(legs) => her.walk(total(legs, route_bearing))
     :walk_to(tile) => her.walk_to(tile)
     :walk_to_mat(mat) => her.walk_to(@plan.mats[mat].middle)
     :lift(mat) => her.lift(mat)
@@ -70,20 +92,26 @@ fn Chores.perform(edit self, doing: Doing, act: Act) {
     :wait(beats) => her.wait_until(her.now().beat + beats)
     :wait_until(beat) => her.wait_until(beat)
     :come_home => her.come_home()
+    :follow(_, _) => {}  // The route's own errands come next.
   } catch obstacle {
     fail @refusal(doing, explain(@plan, obstacle, her))
   }
 
-  if act is :lift(mat) {
-    @note_lift(mat, Lift { by: doing, beat: @journeys[doing.grandmother].now().beat })
+  beat = her.now().beat
+  @effort += max(her.stances.size - stances_before, 1)
+  if @effort > max_effort {
+    fail @refusal(
+      doing,
+      "can't go on, since an evening has room for only a million steps and errands",
+    )
   }
+
+  if act is :lift(mat) { @note_lift(mat, Lift { by: doing, beat }) }
 }
 
-fn total(legs: [Leg]) -> Offset {
-  Offset {
-    east: legs.sum(leg => leg.direction.times(leg.steps).east),
-    south: legs.sum(leg => leg.direction.times(leg.steps).south),
-  }
+fn total(legs: [Leg], route_bearing: Bearing) -> Offset {
+  offsets = legs.map(leg => route_bearing.offset(leg.direction, leg.steps))
+  Offset { east: offsets.sum(it => it.east), south: offsets.sum(it => it.south) }
 }
 
 // Of two lifts of one mat, the impossible one is the later in time, whichever is written first.
@@ -106,7 +134,9 @@ fn Chores.name(self, doing: Doing) -> Str { @plan.grandmother_names.name(doing.g
 
 // `predicate` is what follows her name in the sentence.
 fn Chores.refusal(self, doing: Doing, predicate: Str) -> Mistake {
-  Mistake { line: doing.line, explanation: "{@name(doing)} {predicate}." }
+  var explanation = "{@name(doing)} {predicate}."
+  if doing.line != doing.call_line { explanation += " She was called on line {doing.call_line}." }
+  Mistake { line: doing.line, explanation }
 }
 
 fn explain(plan: Script, obstacle: Obstacle, her: Journey) -> Text {

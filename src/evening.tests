@@ -74,3 +74,69 @@ test "a mat goes to whoever reaches it first, and the other is told" {
   )
   expect outcome(calls) == expected
 }
+
+// Returns the tiles that Ina passes after she has walked to 10,10, until she stops to wait.
+fn path(routes: Str, errand: Str) -> Text {
+  plan = script.read("""
+    The yard is 20 by 20.
+    The storm comes from the west.
+    Grandmother Ina comes out at 10,20, and takes 1 beat a step.
+    {routes}
+    Ina, walk to 10,10, {errand}, and wait 1 beat.
+    """)
+  tiles = pass(plan).journeys[0].stances[10..].map(stance => "{stance.tile}")
+  stop = (List.filled_by(tiles.size - 1, i => tiles[i] == tiles[i + 1])).find(true)
+    else panic("she waits")
+  tiles[1..stop + 1].join(" ")
+}
+
+const hook = "Teach the hook:\n  Walk 1 north.\n  Walk 1 east."
+
+test "a route can be repeated, mirrored, turned and grown" {
+  (manner, expected) = each(
+    ("", "10,9 11,9"),
+    ("2 times", "10,9 11,9 11,8 12,8"),
+    ("mirrored", "10,9 9,9"),
+    ("upside down", "10,11 11,11"),
+    ("mirrored and upside down", "10,11 9,11"),
+    ("facing east", "11,10 11,11"),
+    ("facing east, mirrored", "9,10 9,11"),
+    ("2 times, turning right", "10,9 11,9 12,9 12,10"),
+    ("2 times, turning right, mirrored", "10,9 9,9 8,9 8,10"),
+    ("2 times, veering left", "10,9 11,9 10,8 11,7"),
+    ("2 times, growing", "10,9 11,9 11,8 11,7 12,7 13,7"),
+  )
+  expect path(hook, "follow the hook {manner}") == expected
+}
+
+test "a route inside a route is mirrored with it, but a named place stays put" {
+  routes = hook + "\nTeach the pair:\n  Follow the hook, follow the hook mirrored, walk to 11,7."
+  expect path(routes, "follow the pair") == "10,9 11,9 11,8 10,8 11,7"
+  expect path(routes, "follow the pair mirrored") == "10,9 9,9 9,8 10,8 11,7"
+}
+
+test "an impossible errand in a route names its own line, and the call's" {
+  expect outcome(hook + "\nIna, follow the hook 5 times.")
+    == "8: Ina can't walk from 5,1 to 5,0, which is past the fence. She was called on line 10."
+}
+
+test "routes that would never be done are refused, even if they take no time" {
+  expect outcome("""
+    Teach the fidget:
+      Walk to 1,5.
+    Teach the vigil:
+      Follow the fidget 1000000 times.
+    Ina, follow the vigil 1000000 times, growing.
+    """)
+    == "8: Ina can't go on, since an evening has room for only a million steps and errands. "
+      + "She was called on line 11."
+}
+
+test "routes can't be nested without end" {
+  var routes = "Teach r0:\n  Wait 1 beat.\n"
+  for depth in 1..=300 { routes += "Teach r{depth}:\n  Follow r{depth - 1}.\n" }
+  expect outcome(routes + "Ina, follow r100, fetch moon, fetch star.")
+    == "lifts at [5, 17], over at 25"
+  expect outcome(routes + "Ina, follow r300.")
+    == "609: Ina can't keep track of so many routes, each inside another."
+}

@@ -1,16 +1,17 @@
 // Reads a program. What it says is checked here, and whether it can be done is checked in evening.
 part calls
 
+import ./bearing { Bearing }
 import ./ground { Direction, Side, Tile, Yard }
 import ./journey { Pace }
 import ./mats { Layout, Mat, Shape }
 import ./names { Names }
 import ./storm { Storm }
-import ./words { Line, Mistake }
+import ./words { Line, Mistake, Paragraph }
 
 pub data Grandmother { door: Tile, pace: Pace }
 
-// The mats and the grandmothers are in the same order as their names.
+// The mats, the grandmothers and the routes are in the same order as their names.
 pub data Script {
   yard: Yard,
   storm: Storm,
@@ -18,31 +19,50 @@ pub data Script {
   mat_names: Names = Names("mat"),
   grandmothers: List<Grandmother> = [],
   grandmother_names: Names = Names("grandmother"),
+  routes: List<List<Errand>> = [],
+  route_names: Names = Names("route"),
   calls: List<Call> = [],
 }
 
 pub fn read(source: [u8]) -> Script {
-  var lines = words.lines(source)
-  if lines.is_empty() { fail Mistake { line: 1, explanation: yard_comes_first } }
-  yard = read_yard(edit lines[0])
-  if lines.size == 1 { fail lines[0].mistake(storm_comes_second) }
-  var script = Script { yard, storm: read_storm(edit lines[1]) }
+  var paragraphs = words.paragraphs(source)
+  if paragraphs.is_empty() { fail Mistake { line: 1, explanation: yard_comes_first } }
+  yard = read_yard(edit paragraphs[0].head)
+  finish(paragraphs[0])
+  if paragraphs.size == 1 { fail paragraphs[0].head.mistake(storm_comes_second) }
+  var script = Script { yard, storm: read_storm(edit paragraphs[1].head) }
+  finish(paragraphs[1])
 
-  for edit line in lines[2..] {
-    if line.eat("spread") {
-      script.read_mat(edit line)
-    } else if line.eat("grandmother") {
-      script.read_grandmother(edit line)
-    } else if line.eat("yard") or line.eat("storm") {
-      fail line.mistake("There's only one yard and one storm, and they come first.")
+  for edit paragraph in paragraphs[2..] {
+    if paragraph.head.eat("teach") {
+      script.read_route(edit paragraph)
     } else {
-      script.read_call(edit line)
+      script.read_sentence(edit paragraph.head)
+      finish(paragraph)
     }
-
-    line.finish()
   }
 
   script
+}
+
+// Checks that nothing is left of a paragraph that should be just one line.
+fn finish(paragraph: Paragraph) {
+  paragraph.head.finish()
+  if paragraph.body.first() is some(stray) {
+    fail stray.mistake("This line is indented, but it isn't part of a route.")
+  }
+}
+
+fn Script.read_sentence(edit self, edit line: Line) {
+  if line.eat("spread") {
+    @read_mat(edit line)
+  } else if line.eat("grandmother") {
+    @read_grandmother(edit line)
+  } else if line.eat("yard") or line.eat("storm") {
+    fail line.mistake("There's only one yard and one storm, and they come first.")
+  } else {
+    @read_call(edit line)
+  }
 }
 
 const yard_comes_first = `Begin with the yard, as in "The yard is 40 by 30."`
@@ -55,7 +75,6 @@ fn read_yard(edit line: Line) -> Yard {
   columns = read_side(edit line)
   line.demand("by")
   rows = read_side(edit line)
-  line.finish()
   Yard { columns, rows }
 }
 
@@ -65,7 +84,6 @@ fn read_storm(edit line: Line) -> Storm {
   line.demand("comes from")
   from = read_direction(edit line)
   crossing = if line.eat("crossing in") { read_beats(edit line) } else { 0 }
-  line.finish()
   Storm { from, crossing: u32(crossing) }
 }
 

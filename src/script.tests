@@ -104,3 +104,25 @@ test "a mistake in a call is explained" {
   )
   expect complaint(household + call) == "5: {expected}"
 }
+
+test "a mistake in a route is explained" {
+  (source, expected) = each(
+    (
+      "Teach the hop:\nIna, come home!",
+      "5: The hop needs errands, on indented lines under this one.",
+    ),
+    ("Teach the hop: walk 1 east.", `5: I expected the end of the line, but found "walk".`),
+    ("Teach the hop:\n  Follow the hop.", "6: A route can't follow itself, or it would never end."),
+    ("Ina, follow the hop!", "5: No route called hop comes before this line."),
+    ("Ina, come home!\n  Walk 1 east.", "6: This line is indented, but it isn't part of a route."),
+    (
+      "Teach hop:\n\tCome home.\nIna, follow hop, turning back.",
+      `7: I expected "left" or "right", but found "back".`,
+    ),
+    (
+      "Teach hop:\n\tCome home.\nIna, follow hop, turning left, veering right.",
+      "7: This errand says twice how to turn.",
+    ),
+  )
+  expect complaint(household + source) == expected
+}
