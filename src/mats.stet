@@ -10,14 +10,28 @@ pub type Layout =
   | upright(at: Tile, columns: Side, rows: Side)
   | stretched(from: Tile, to: Tile, width: Side)
 
+// A pattern of strands, which are true, and gaps that let the rain through.
+pub data Weave { rows: List<List<Bool>> }
+  where rows.size > 0, rows[0].size > 0, every row in rows { row.size == rows[0].size }
+
+pub const solid = Weave { rows: [[true]] }
+
+// The pattern repeats in every direction, from one copy whose middle is at `anchor`.
+fn Weave.has_strand(self, anchor: Tile, tile: Tile) -> Bool {
+  row = @rows[(tile.row - anchor.row + (@rows.size - 1) / 2).floor_mod(@rows.size)]
+  row[(tile.column - anchor.column + (row.size - 1) / 2).floor_mod(row.size)]
+}
+
 // A shape is measured along its spine, which runs from tip to tip through (x, y), and across it.
 data Frame { x: F64, y: F64, spine_east: F64, spine_south: F64, length: F64, width: F64 }
 
-// Returns none if the mat is so thin that it covers no tile.
-pub fn spread(shape: Shape, layout: Layout) -> Mat? {
+// Returns none if the mat is so thin or so open that it covers no tile.
+pub fn spread(shape: Shape, layout: Layout, weave: Weave = solid) -> Mat? {
   frame = Frame.of(shape, layout)
-  tiles = frame.nearby_tiles().filter(tile => frame.covers(shape, tile))
   (x, y) = center(layout)
+  anchor = Tile { column: whole(x), row: whole(y) }
+  tiles = frame.nearby_tiles()
+    .filter(tile => frame.covers(shape, tile) and weave.has_strand(anchor, tile))
   middle = try tiles.min_by(tile => (F64(tile.column) - x).powi(2) + (F64(tile.row) - y).powi(2))
   Mat { tiles, middle }
 }

@@ -85,3 +85,14 @@ test "a stretched mat covers both of its tips, and its middle" (
   mat = spread(shape, :stretched(from, to, width)) else panic("it covers nothing")
   expect mat.tiles.has(from) and mat.tiles.has(to) and mat.tiles.has(mat.middle)
 }
+
+test "a weave repeats outward from the mat's middle, and she lifts it by a strand" {
+  ring = Weave { rows: [[true, true, true], [true, false, true], [true, true, true]] }
+  expect sketch(spread(:square, :upright(tile(5, 3), 7, 5), ring)) == """
+    .xxxxxxx.
+    .xxx@xxx.
+    ..xx.xx..
+    .xxxxxxx.
+    .xxxxxxx.
+    """
+}

@@ -9,7 +9,7 @@ pub type Names { kind: Text, pub readonly entries: List<Entry>, indexes: Map<Tex
 pub fn Names.new(kind: Str) -> Names { Names { kind, entries: [], indexes: Map() } }
 
 // A line that begins with one of these isn't a call, and "it" stands for a mat.
-const reserved = ["yard", "storm", "spread", "grandmother", "teach", "it"]
+const reserved = ["yard", "storm", "spread", "grandmother", "teach", "weave", "it"]
 
 // Reads a new name.
 pub fn Names.introduce(edit self, edit line: Line) -> Text {

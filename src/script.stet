@@ -1,20 +1,22 @@
 // Reads a program. What it says is checked here, and whether it can be done is checked in evening.
-part calls
+part calls, weaving
 
 import ./bearing { Bearing }
 import ./ground { Direction, Side, Tile, Yard }
 import ./journey { Pace }
-import ./mats { Layout, Mat, Shape }
+import ./mats { Layout, Mat, Shape, Weave }
 import ./names { Names }
 import ./storm { Storm }
 import ./words { Line, Mistake, Paragraph }
 
 pub data Grandmother { door: Tile, pace: Pace }
 
-// The mats, the grandmothers and the routes are in the same order as their names.
+// Each list that has names is in the same order as they are.
 pub data Script {
   yard: Yard,
   storm: Storm,
+  weaves: List<Weave> = [],
+  weave_names: Names = Names("weave"),
   mats: List<Mat> = [],
   mat_names: Names = Names("mat"),
   grandmothers: List<Grandmother> = [],
@@ -36,6 +38,8 @@ pub fn read(source: [u8]) -> Script {
   for edit paragraph in paragraphs[2..] {
     if paragraph.head.eat("teach") {
       script.read_route(edit paragraph)
+    } else if paragraph.head.eat("weave") {
+      script.read_weave(edit paragraph)
     } else {
       script.read_sentence(edit paragraph.head)
       finish(paragraph)
@@ -49,7 +53,7 @@ pub fn read(source: [u8]) -> Script {
 fn finish(paragraph: Paragraph) {
   paragraph.head.finish()
   if paragraph.body.first() is some(stray) {
-    fail stray.mistake("This line is indented, but it isn't part of a route.")
+    fail stray.mistake("This line is indented, but it isn't part of a route or a weave.")
   }
 }
 
@@ -100,51 +104,6 @@ fn Script.read_grandmother(edit self, edit line: Line) {
   pace = read_beats(edit line)
   line.demand("step")
   @grandmothers.push(Grandmother { door, pace })
-}
-
-// Spread the moon, round, 9 by 9, at 20,10.
-// Spread the left-wing, a leaf, 7 wide, from 19,15 to 3,4.
-// Spread the right-wing opposite the left-wing.
-fn Script.read_mat(edit self, edit line: Line) {
-  name = @mat_names.introduce(edit line)
-  mat = if line.eat("opposite") {
-    twin = @mats.get(@mat_names.look_up(edit line))
-      else fail line.mistake("The {name} can't lie opposite itself.")
-    twin.mirrored(@yard)
-  } else {
-    shape = read_shape(edit line)
-    mats.spread(shape, read_layout(edit line, @yard))
-      else fail line.mistake("The {name} is too thin to cover a tile.")
-  }
-
-  if mat.tiles.first_where(tile => not @yard.has(tile)) is some(outside) {
-    fail line.mistake("The {name} doesn't fit in the yard. It would reach {outside}.")
-  }
-
-  @mats.push(mat)
-}
-
-fn read_shape(edit line: Line) -> Shape {
-  for shape in Shape.all {
-    if line.eat(shape.name) { return shape }
-  }
-
-  fail line.lacks("a shape (square, round, leaf or crescent)")
-}
-
-fn read_layout(edit line: Line, yard: Yard) -> Layout {
-  width = read_side(edit line)
-  if line.eat("by") {
-    rows = read_side(edit line)
-    line.demand("at")
-    return :upright(read_tile(edit line, yard), width, rows)
-  }
-
-  if not line.eat("wide") { fail line.lacks(`"by" or "wide"`) }
-  line.demand("from")
-  from = read_tile(edit line, yard)
-  line.demand("to")
-  :stretched(from, read_tile(edit line, yard), width)
 }
 
 fn read_side(edit line: Line) -> Side { line.read_number("a size", ground.max_side) }

@@ -114,7 +114,10 @@ test "a mistake in a route is explained" {
     ("Teach the hop: walk 1 east.", `5: I expected the end of the line, but found "walk".`),
     ("Teach the hop:\n  Follow the hop.", "6: A route can't follow itself, or it would never end."),
     ("Ina, follow the hop!", "5: No route called hop comes before this line."),
-    ("Ina, come home!\n  Walk 1 east.", "6: This line is indented, but it isn't part of a route."),
+    (
+      "Ina, come home!\n  Walk 1 east.",
+      "6: This line is indented, but it isn't part of a route or a weave.",
+    ),
     (
       "Teach hop:\n\tCome home.\nIna, follow hop, turning back.",
       `7: I expected "left" or "right", but found "back".`,
@@ -125,4 +128,33 @@ test "a mistake in a route is explained" {
     ),
   )
   expect complaint(household + source) == expected
+}
+
+test "a weave can be a mat's pattern or its shape" {
+  script = read(
+    opening + """
+      Weave the hook:
+        xx..  # The blank row counts too.
+        ....
+        ...x
+      Spread the one, shaped like the hook, at 5,5.
+      Spread the other, square, 8 by 2, at 5,5, woven like the hook.
+      """
+  )
+  expect script.mats.map(mat => "{mat.tiles}") == ["[4,4, 5,4, 7,6]", "[3,6, 7,6]"]
+}
+
+test "a mistake in a weave is explained" {
+  (source, expected) = each(
+    ("Weave the net:", "3: The net needs rows, on indented lines under this one."),
+    ("Weave the net:\n  x.\n  xo", `5: A weave's row has only "x" for a strand and "." for a gap.`),
+    ("Weave the net:\n  x.\n  x", "5: This row is 1 wide, but the first is 2."),
+    ("Weave the net:\n  " + "x".repeat(1001), "4: The net is larger than any yard."),
+    ("Spread the veil, shaped like the net", "3: No weave called net comes before this line."),
+    (
+      "Weave air:\n  .\nSpread veil, shaped like air, at 1,1.",
+      "5: The veil is too thin or too open to cover a tile.",
+    ),
+  )
+  expect complaint(opening + source) == expected
 }

@@ -9,7 +9,13 @@ pub const max_number = 1_000_000
 // These only make a line read well, so they mean nothing wherever they stand.
 const courtesies = ["the", "a", "and", "then", "please"]
 
-pub type Line { pub readonly number: Int, is_indented: Bool, words: List<Text>, next: Size = 0 }
+pub type Line {
+  pub readonly number: Int,
+  pub readonly text: Text,
+  is_indented: Bool,
+  words: List<Text>,
+  next: Size = 0,
+}
 
 // A line, and the indented lines under it.
 pub data Paragraph { head: Line, body: List<Line> = [] }
@@ -27,17 +33,21 @@ pub fn paragraphs(source: [u8]) -> List<Paragraph> {
   found
 }
 
-// Leaves out comments, and lines that have no words.
+// Leaves out comments, and blank lines.
 fn lines(source: [u8]) -> List<Line> {
   without_mark = source.strip_prefix("\u{feff}") else source
   var found = List<Line>(), number = 0
   for bytes in without_mark.split('\n') {
     number += 1
     text = bytes.utf8() else fail Mistake { line: number, explanation: "This isn't UTF-8 text." }
-    words = split_words(text.cut('#').0)
-    if not words.is_empty() {
-      found.push(Line { number, is_indented: text[0].is_space(), words })
-    }
+    said = text.cut('#').0
+    if said.is_blank() { continue }
+    found.push(Line {
+      number,
+      text: said.trim(),
+      is_indented: said[0].is_space(),
+      words: split_words(said),
+    })
   }
 
   found
