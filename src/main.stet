@@ -1,4 +1,4 @@
-// rain [FILE] [-o FILE]
+// rain [FILE] [-o FILE] [--timetable]
 import cli
 import io
 import system
@@ -6,12 +6,14 @@ import ./evening
 import ./mosaic
 import ./script
 import ./shelters
+import ./timetable
 
 // Reads a program of mats and errands, and draws what the rain missed as an SVG mosaic. With no
 // FILE, it reads standard input.
 data Options {
   file: cli.File?,
-  out: cli.File?,  // save to this file instead of printing
+  out: cli.File?,   // save to this file instead of printing
+  timetable: Bool,  // list when each mat is lifted, instead of drawing
 }
 
 Options is cli.Cli { file as "FILE", out as "-o --out" }
@@ -26,6 +28,11 @@ fn draw(source: [u8]) -> Text {
   plan = script.read(source)
   over = evening.pass(plan)
   mosaic.svg(shelters.downpour(plan, over).rainfall())
+}
+
+fn tell_times(source: [u8]) -> Text {
+  plan = script.read(source)
+  timetable.text(plan, evening.pass(plan))
 }
 
 fn report(exit: Exit, message: Str) -> u8 {
@@ -47,7 +54,7 @@ fn main() -> u8 {
   would_overwrite = is_out_the_program(options) catch e { return report(:bad_output, "{e}") }
   if would_overwrite { return report(:bad_input, "--out names the program itself") }
 
-  output = draw(source) catch mistake {
+  output = (if options.timetable { tell_times(source) } else { draw(source) }) catch mistake {
     return report(:mistake, "line {mistake.line}: {mistake.explanation}")
   }
 

@@ -66,3 +66,18 @@ test "an early mat is faint, a carried one leaves a path, and the last is bone w
   // The red channel comes first, and rises with the shade.
   expect open < "2c" and "2c" < early < "8e" and "2c" < path < "c3" and last > "f5"
 }
+
+test "the timetable lists the evening in order of time" with scenarios {
+  with_tool(() => {
+    expect run_command("--timetable", input: first) == CommandResult {
+      stdout: """
+        beat  18: Ina lifts the early-one (line 12)
+        beat  92: Oda lifts the traveler (line 13)
+        beat 184: Oda is indoors
+        beat 218: Ina lifts the moon (line 14)
+        beat 236: Ina is indoors
+
+        """,
+    }
+  })
+}
