@@ -108,3 +108,10 @@ test "a whole program gets the rain that a beat-by-beat model does" (
     Oma, {second_call}.
     """)
 }
+
+const moth: Str = embed "../examples/moth.yard"
+const sleeper: Str = embed "../examples/sleeper.yard"
+
+test "mirrored mats and mirrored routes make a symmetrical picture" {
+  for row in wet_beats(each(moth, sleeper)) { expect row == row.reversed() }
+}
