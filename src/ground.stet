@@ -60,6 +60,10 @@ pub fn Yard.grid<T>(self, make: fn(Tile) -> T) -> List<List<T>> {
   })))
 }
 
+pub spec fn Yard.is_grid<T>(self, grid: [List<T>]) -> Bool {
+  grid.size == @rows and every row in grid { row.size == @columns }
+}
+
 test "a yard's tiles are counted from 1" {
   yard = Yard { columns: 3, rows: 2 }
   expect yard.has(Tile { column: 1, row: 1 }) and yard.has(Tile { column: 3, row: 2 })

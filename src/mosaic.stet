@@ -24,8 +24,25 @@ fn Scale.shade(self, drops: Int) -> Shade {
   Int(i128(@darkest - drops) * bone_white * bone_white / i128(@darkest - @white)).isqrt()
 }
 
+proof fn more_rain_is_never_paler(scale: Scale, less: Int, more: Int) {
+  require scale.white <= less <= more <= scale.darkest
+  claim scale.shade(less) >= scale.shade(more)
+}
+
 // Gives each tile of the rainfall its shade.
 pub fn shades(rainfall: [List<Int>]) -> List<List<Shade>> {
+  // More rain is never paler, wherever the two tiles are.
+  claim result.size == rainfall.size and every y, row in rainfall { result[y].size == row.size }
+  claim every y, row in rainfall {
+    every x, drops in row {
+      every other_y, other_row in rainfall {
+        every other_x, other_drops in other_row {
+          if drops <= other_drops { result[y][x] >= result[other_y][other_x] }
+        }
+      }
+    }
+  }
+
   all_drops = rainfall.flat_map(row => copy row)
   scale = Scale.spanning(
     all_drops.min() else panic("a yard has a tile"),
