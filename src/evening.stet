@@ -25,9 +25,24 @@ pub type Evening {
 
 // An evening that's under way. Each grandmother keeps her own time, so the calls can be taken in
 // the order that they're written. She only affects the others by getting to a mat first.
-data Chores { plan: read Script, journeys: List<Journey>, lifts: List<Lift?>, effort: Int = 0 }
+type Chores { plan: read Script, journeys: List<Journey>, lifts: List<Lift?>, effort: Int = 0 }
+  claim is_household(@journeys, @plan) and @lifts.size == @plan.mats.size
+
+// Each grandmother has a journey, with her own door and pace, in the script's yard.
+spec fn is_household(journeys: [Journey], plan: Script) -> Bool {
+  journeys.size == plan.grandmothers.size and every i, her in journeys {
+    her.door == plan.grandmothers[i].door
+      and her.pace == plan.grandmothers[i].pace
+      and her.yard == plan.yard
+      and her.mats == plan.mats
+  }
+}
 
 pub fn pass(plan: Script) -> Evening {
+  claim if succeeds {
+    is_household(result.journeys, plan) and result.lifts.size == plan.mats.size
+  }
+
   var chores = Chores {
     plan,
     journeys: plan.grandmothers.map(her => Journey(plan.yard, plan.mats, her.door, her.pace)),

@@ -24,15 +24,11 @@ fn Scale.shade(self, drops: Int) -> Shade {
   Int(i128(@darkest - drops) * bone_white * bone_white / i128(@darkest - @white)).isqrt()
 }
 
-proof fn more_rain_is_never_paler(scale: Scale, less: Int, more: Int) {
-  require scale.white <= less <= more <= scale.darkest
-  claim scale.shade(less) >= scale.shade(more)
-}
-
 // Gives each tile of the rainfall its shade.
 pub fn shades(rainfall: [List<Int>]) -> List<List<Shade>> {
-  // More rain is never paler, wherever the two tiles are.
   claim result.size == rainfall.size and every y, row in rainfall { result[y].size == row.size }
+
+  // More rain is never paler, wherever the two tiles are.
   claim every y, row in rainfall {
     every x, drops in row {
       every other_y, other_row in rainfall {
@@ -43,12 +39,29 @@ pub fn shades(rainfall: [List<Int>]) -> List<List<Shade>> {
     }
   }
 
+  // A tile that stayed dry is bone white, and the wettest is as dark as a tile can be.
+  claim every y, row in rainfall {
+    every x, drops in row {
+      if drops == 0 {
+        result[y][x] == 255
+      } else if is_wettest(rainfall, drops) {
+        result[y][x] == 0
+      }
+    }
+  }
+
   all_drops = rainfall.flat_map(row => copy row)
   scale = Scale.spanning(
     all_drops.min() else panic("a yard has a tile"),
     all_drops.max() else panic("a yard has a tile"),
   )
   rainfall.map(row => row.map(drops => scale.shade(drops)))
+}
+
+spec fn is_wettest(rainfall: [List<Int>], drops: Int) -> Bool {
+  every row in rainfall {
+    every other in row { other <= drops }
+  }
 }
 
 data Color { red: Int, green: Int, blue: Int }
