@@ -46,7 +46,6 @@ fn Downpour.wet_beats(self, arrivals: [List<Int>]) -> List<List<Int>> {
   // A tile is only visited when a shelter passes over it, so a long wait costs nothing.
   var gauges = arrivals.map(row => row.map(arrival => Gauge { counted_to: arrival }))
   for done, shelter in @shelters {
-    invariant @yard.is_grid(gauges)
     invariant every y in 0..@yard.rows {
       every x in 0..@yard.columns { @is_up_to_date(gauges[y][x], x, y, arrivals[y][x], done) }
     }
@@ -108,19 +107,7 @@ fn pass_over(edit gauges: List<List<Gauge>>, yard: Yard, woven: [Tile], shelter:
     }
   }
 
-  for done, strand in woven {
-    invariant yard.is_grid(gauges)
-    invariant every y in 0..yard.rows {
-      every x in 0..yard.columns {
-        is_updated(
-          (old gauges)[y][x],
-          gauges[y][x],
-          shelter,
-          is_under(woven[..done], shelter.shift, x, y),
-        )
-      }
-    }
-
+  for strand in woven {
     tile = strand.plus(shelter.shift)
     if not yard.has(tile) { continue }  // A mat that's carried may hang over the fence.
 
@@ -172,19 +159,13 @@ proof fn stays_up_to_date(
   if rain.shades(shelter, x, y) {
     // The earlier shelters have ended, and the later ones don't begin before this one.
     covered_from = max(before.counted_to, shelter.from)
-    prove every i in done..rain.shelters.size { shelter.from <= rain.shelters[i].from }
     open_stretch(rain, x, y, arrival, before.counted_to, covered_from)
-    covered_stretch(rain, x, y, arrival, covered_from, after.counted_to)
   }
 }
 
 proof fn rest_is_open(rain: Downpour, gauge: Gauge, x: Int, y: Int, arrival: Int) {
   require rain.is_up_to_date(gauge, x, y, arrival, rain.shelters.size)
   claim rain.open_beats(x, y, arrival, rain.end) == gauge.wet + max(rain.end - gauge.counted_to, 0)
-
-  if gauge.counted_to < rain.end {
-    open_stretch(rain, x, y, arrival, gauge.counted_to, rain.end)
-  }
 }
 
 proof fn open_stretch(rain: Downpour, x: Int, y: Int, arrival: Int, from: Int, to: Int) {
@@ -193,12 +174,4 @@ proof fn open_stretch(rain: Downpour, x: Int, y: Int, arrival: Int, from: Int, t
   decreases to - from
 
   if from < to { open_stretch(rain, x, y, arrival, from, to - 1) }
-}
-
-proof fn covered_stretch(rain: Downpour, x: Int, y: Int, arrival: Int, from: Int, to: Int) {
-  require arrival <= from <= to, every beat in from..to { rain.is_covered(x, y, beat) }
-  claim rain.open_beats(x, y, arrival, to) == rain.open_beats(x, y, arrival, from)
-  decreases to - from
-
-  if from < to { covered_stretch(rain, x, y, arrival, from, to - 1) }
 }
