@@ -140,3 +140,36 @@ test "routes can't be nested without end" {
   expect outcome(routes + "Ina, follow r300.")
     == "609: Ina can't keep track of so many routes, each inside another."
 }
+
+// The next test tries every way of giving three of these to two grandmothers.
+table Phrase | text: Str {
+  fetch_moon | "fetch the moon"
+  fetch_star | "fetch the star overhead"
+  take_moon  | "walk to the moon, lift it"
+  grab_moon  | "lift the moon"
+  stroll     | "walk to 4,4"
+  rest       | "wait 5 beats"
+  go_home    | "come home"
+}
+
+test "each mat is lifted once, when the evening says, or else a line is named" {
+  var calls = ""
+  for _ in 0..3 { calls += "{each("Ina", "Oma")}, {each(Phrase.all).text}!\n" }
+  plan = script.read(household + calls)
+  over = pass(plan) catch mistake {
+    expect mistake.line is 3 | 4 | 7..=9
+    return
+  }
+
+  var seen = List<(Int, Int, Int)>()
+  for grandmother, her in over.journeys {
+    for i in 1..her.stances.size {
+      if her.stances[i - 1].load is none and her.stances[i].load is some(load) {
+        seen.push((load.mat, grandmother, her.stances[i].beat))
+      }
+    }
+  }
+
+  expect seen.sorted()
+    == List.filled_by(2, mat => (mat, over.lifts[mat].by.grandmother, over.lifts[mat].beat))
+}

@@ -81,3 +81,32 @@ test "the timetable lists the evening in order of time" with scenarios {
     }
   })
 }
+
+// This has every kind of line, and every errand.
+const sampler = """
+  The yard is 12 by 9.
+  The storm comes from the southwest, crossing in 5 beats.
+  Weave the net:
+    x.x
+  Spread the moon, round, 3 by 3, at 4,4, woven like the net.
+  Spread the reed, a crescent, 2 wide, from 2,7 to 6,7.
+  Spread the twin opposite the reed.
+  Spread the veil, shaped like the net, at 9,2.
+  Grandmother Ina comes out at 1,5, and takes 2 beats a step.
+  Teach the hop:
+    Walk 1 north by 1 east, and wait 1 beat.
+  Ina, walk to the moon, lift it, follow the hop 2 times, facing east, veering right, growing.
+  Ina, roll it up, walk to 6,5, unroll it, follow the hop mirrored, upside down, and come home.
+  Ina, fetch the reed overhead, wait until beat 90, fetch the twin, and fetch the veil!
+  """
+
+test "a program with any one word replaced is drawn, or else one of its lines is named" {
+  expect fills(draw(sampler)).size == 12 * 9
+  var pieces = sampler.split(' ').map(piece => "{piece}")
+  pieces[each(0..pieces.size)] = each("", "0", "1", "1000000", "it", "moon", "\n")
+  source = pieces.join(" ")
+  _ = draw(source) catch mistake {
+    expect 1 <= mistake.line <= source.lines().size
+    return
+  }
+}
