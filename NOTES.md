@@ -5,6 +5,9 @@
   under it, would be drawing without rain, so the program is refused, at the line that spread it.
 - SPEC.md gives no scale for the shades. The last grandmother still has to walk home after she lifts
   the last mat, so on a fixed scale nothing would be bone white. Each picture has its own scale.
+- SPEC.md gives no limits. So that a slip gets an explanation and doesn't exhaust memory, a yard has at
+  most 1,000 tiles a side, a number is at most a million, an evening has at most a million steps and
+  errands, and routes nest fewer than 200 deep.
 
 ## What must always hold
 1. A tile is wetted for exactly the beats that it lay uncovered under the storm. Nothing but rain
@@ -15,3 +18,23 @@
 5. The picture shows the yard once every grandmother and every mat is indoors.
 6. An impossible errand gets a plain explanation that names its line, and no picture.
 7. The same program always makes the same picture.
+
+## Other rules
+- The rain stops when the last grandmother finishes her errands and is home. A wait counts as an
+  errand, even at her door.
+- The driest tile is bone white if it missed at least half of the rain that the wettest got.
+  Otherwise no tile is. Paleness goes by the square root of the rain missed, so that paths show.
+- The rain falls in fixed streaks that run with the wind, and vary it by less than 1%.
+- Only mats give shelter. A grandmother herself doesn't.
+- A diagonal step takes as long as any other. Until a step is over, she counts as being on the tile
+  that she's leaving. Lifting, rolling and unrolling take no time.
+- Grandmothers can share a tile or a door, walk on mats, and draw a mat out from under others.
+- She has reached a mat when she stands on one of its strands. Its middle is the strand nearest its
+  center. She holds it by the tile where she lifted it, and it doesn't turn as she walks.
+- A mat has to be spread inside the yard, but may hang over the fence when it's carried.
+- A side with an even size has its extra tile to the east or the south of where the mat is spread.
+- If two grandmothers lift one mat, the later in time is refused. In a tie, it's the later call.
+- It's impossible to wait until a beat that has passed.
+- Mirroring, turning and growing change walks by direction. Named tiles and mats stay where they are.
+- Only the first mistake is reported. One in a route names its own line, and then the call's.
+- `-o` refuses to overwrite the program that's named on the command line.
