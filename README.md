@@ -33,6 +33,9 @@ line is wrong or the program can't be read, and 3 if the output can't be written
 
     rain: line 8: Ina can't lift the moon, because she hasn't reached it. She's at 3,5, and it was spread at 5,5.
 
+The examples take a moment. Time grows with a mat's area times the steps that it's carried overhead,
+so a mat of 1,000 by 1,000 takes about a minute for 24,000 steps.
+
 ## The language
 
 Each line is a sentence. Capitals, commas and closing punctuation don't matter, and nor do the words
@@ -110,13 +113,15 @@ A route can hold any errands. After `follow` and its name, add any of these:
 
 Proved:
 - A grandmother starts at her own door, stays in the yard, and moves only to a neighboring tile, in
-  exactly the beats that her step takes. A walk is refused only if it would end past the fence.
+  exactly the beats that her step takes. A walk that she finishes ends where it was aimed.
 - A mat only comes into her hands while she stands on it, and only leaves them at her door.
 - When the evening ends, every grandmother is at her door with empty hands.
 - Given where each mat gave shelter and when, a tile gets rain in exactly the beats after the storm's
   arrival in which nothing covered it.
-- A tile that got more rain never has a paler shade. One that stayed dry is bone white, and the
-  wettest has the darkest shade.
+- A tile that got more rain never has a paler shade. One that stayed dry is bone white, and if any
+  rain fell, the wettest has the darkest shade.
+
+Checked on every run: that the spells of shelter are in order, and are over by the evening's end.
 
 Only tested:
 - Working out the shelter from the grandmothers' journeys, which is compared with a beat-by-beat model.
