@@ -9,16 +9,65 @@ const streak_length = 7
 pub data Storm { from: Direction, crossing: u32 = 0 }
 
 // Rain slants, so a mat that's held overhead shelters the ground this far from what's below it.
-pub fn Storm.slant(self) -> Offset { @from.times(-1) }
+pub fn Storm.slant(self) -> Offset {
+  claim result == downwind(@from)
+
+  @from.times(-1)
+}
+
+// The claims spell the compass out again, so that they don't share a slip with `Direction`'s table.
+pub spec fn downwind(from: Direction) -> Offset {
+  Offset {
+    east: match from {
+      :northwest | :west | :southwest => 1
+      :north | :south => 0
+      :northeast | :east | :southeast => -1
+    },
+    south: match from {
+      :northwest | :north | :northeast => 1
+      :west | :east => 0
+      :southwest | :south | :southeast => -1
+    },
+  }
+}
+
+// Returns how far the front travels before it gets to the tile, and how far it goes on after that.
+spec fn front_distances(from: Direction, yard: Yard, tile: Tile) -> (Int, Int) {
+  (to_north, to_south) = (tile.row - 1, yard.rows - tile.row)
+  (to_west, to_east) = (tile.column - 1, yard.columns - tile.column)
+  match from {
+    :north => (to_north, to_south)
+    :northeast => (to_north + to_east, to_south + to_west)
+    :east => (to_east, to_west)
+    :southeast => (to_south + to_east, to_north + to_west)
+    :south => (to_south, to_north)
+    :southwest => (to_south + to_west, to_north + to_east)
+    :west => (to_west, to_east)
+    :northwest => (to_north + to_west, to_south + to_east)
+  }
+}
 
 // Returns the first beat in which rain falls on the tile.
 pub fn Storm.arrival(self, yard: Yard, tile: Tile) -> Int {
+  // The front moves at an even speed, and no tile waits for longer than the crossing takes.
+  claim if yard.has(tile) {
+    (behind, ahead) = front_distances(@from, yard, tile)
+    result == if behind == 0 { 0 } else { @crossing * behind / (behind + ahead) }
+  }
+
+  claim if yard.has(tile) { 0 <= result <= @crossing }
+
   span = @from.eastward.abs() * (yard.columns - 1) + @from.southward.abs() * (yard.rows - 1)
   if span == 0 { return 0 }
 
   depth = tiles_from_fence(@from.eastward, tile.column, yard.columns)
     + tiles_from_fence(@from.southward, tile.row, yard.rows)
   Int(@crossing) * depth / span
+}
+
+pub proof fn rain_comes_from_upwind(storm: Storm, yard: Yard, tile: Tile, next: Tile) {
+  require yard.has(tile), yard.has(next), tile.offset_to(next) == downwind(storm.from)
+  claim storm.arrival(yard, tile) <= storm.arrival(yard, next)
 }
 
 // Measures along one axis from the fence that faces the storm, if either does.
@@ -29,6 +78,9 @@ fn tiles_from_fence(toward_storm: Int, position: Int, side: Int) -> Int {
 // Returns the drops that fall toward the tile in each beat. The rain comes in faint streaks that
 // run with the wind, which is what makes the mosaic glimmer.
 pub fn Storm.drops(self, tile: Tile) -> Int {
+  // It rains on every tile, and the streaks vary that by less than 1%.
+  claim 990 < result <= 1000
+
   lane = tile.column * @from.southward - tile.row * @from.eastward
   along = if @from.southward == 0 { tile.column } else { tile.row }
   streak = (along + scatter(lane, 0, streak_length)) / streak_length
@@ -66,4 +118,16 @@ test "the streaks vary the rain by less than one part in a hundred" (
   row: ground.Side,
 ) {
   expect 990 < Storm { from }.drops(Tile { column, row }) <= 1000
+}
+
+test "the streaks run with the wind" {
+  storm = Storm { from: each(Direction.all) }
+  with_wind = storm.from.times(1)
+  across_wind = Offset { east: with_wind.south, south: -with_wind.east }
+  tiles = Yard { columns: 30, rows: 30 }.grid(tile => tile).flat_map(row => copy row)
+  unevenness = [with_wind, across_wind].map(step => {
+    tiles.sum(tile => (storm.drops(tile) - storm.drops(tile.plus(step))).abs())
+  })
+
+  expect 5 * unevenness[0] < 4 * unevenness[1]
 }
