@@ -19,9 +19,17 @@ fn Scale.spanning(driest: Int, wettest: Int) -> Scale {
 // The square root sets a little shelter well apart from none, so that a passing mat leaves a path.
 fn Scale.shade(self, drops: Int) -> Shade {
   require @white <= drops <= @darkest
+  claim is_on_curve(result, @darkest - drops, @darkest - @white)
+  claim (result == 255) == (drops == @white)
 
   if drops == @white { return bone_white }
   Int(i128(@darkest - drops) * bone_white * bone_white / i128(@darkest - @white)).isqrt()
+}
+
+proof fn never_paler(scale: Scale) {
+  claim every less in scale.white..=scale.darkest {
+    every more in less..=scale.darkest { scale.shade(less) >= scale.shade(more) }
+  }
 }
 
 // Gives each tile of the rainfall its shade.
@@ -50,18 +58,58 @@ pub fn shades(rainfall: [List<Int>]) -> List<List<Shade>> {
     }
   }
 
-  all_drops = rainfall.flat_map(row => copy row)
-  scale = Scale.spanning(
-    all_drops.min() else panic("a yard has a tile"),
-    all_drops.max() else panic("a yard has a tile"),
-  )
+  // The driest tile is bone white if it missed at least half of the rain that the wettest got, and
+  // no other tile ever is.
+  spec driest = extremes(rainfall).0
+  spec wettest = extremes(rainfall).1
+  claim every y, row in rainfall {
+    every x, drops in row {
+      (result[y][x] == 255) == (drops == driest and 2 * (wettest - drops) >= wettest)
+    }
+  }
+
+  // Between the two ends, paleness goes by the square root of the rain that was missed.
+  claim every y, row in rainfall {
+    every x, drops in row {
+      is_on_curve(result[y][x], wettest - drops, wettest - min(driest, wettest / 2))
+    }
+  }
+
+  // Whatever the curve, missing 1% of the rain leaves a mark. The streaks vary it by less than
+  // that, and can't pass for a mat.
+  claim every y, row in rainfall {
+    every x, drops in row {
+      if 100 * (wettest - drops) >= wettest { result[y][x] >= 25 } else { result[y][x] <= 36 }
+    }
+  }
+
+  (fewest, most) = extremes(rainfall)
+  scale = Scale.spanning(fewest, most)
+  proof never_paler(scale)
   rainfall.map(row => row.map(drops => scale.shade(drops)))
+}
+
+// Returns the drops that the driest tile got, and the drops that the wettest did.
+fn extremes(rainfall: [List<Int>]) -> (Int, Int) {
+  claim rainfall.any(row => row.has(result.0)) and rainfall.any(row => row.has(result.1))
+  claim every row in rainfall {
+    every drops in row { result.0 <= drops <= result.1 }
+  }
+
+  all_drops = rainfall.flat_map(row => copy row)
+  (all_drops.min() else panic("a yard has a tile"), all_drops.max() else panic("a yard has a tile"))
 }
 
 spec fn is_wettest(rainfall: [List<Int>], drops: Int) -> Bool {
   every row in rainfall {
     every other in row { other <= drops }
   }
+}
+
+// The shade is 255 times the square root of `missed / whole`, rounded down.
+spec fn is_on_curve(shade: Int, missed: Int, whole: Int) -> Bool {
+  if whole == 0 { return shade == 255 }
+  shade * shade * whole <= 255 * 255 * missed < (shade + 1) * (shade + 1) * whole
 }
 
 data Color { red: Int, green: Int, blue: Int }

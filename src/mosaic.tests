@@ -4,6 +4,11 @@ test "the driest tile is bone white, and the wettest is darkest" {
 
 test "a yard that was soaked all over stays dark" { expect shades([[1000, 995]]) == [[0, 25]] }
 
+test "bone white takes half of the rain missed, to the drop" {
+  expect shades([[500, 1000]]) == [[255, 0]] and shades([[501, 1000]]) == [[254, 0]]
+  expect shades([[500, 1001]]) == [[255, 0]] and shades([[501, 1001]]) == [[254, 0]]
+}
+
 test "a yard that the rain never reached is bone white" { expect shades([[0, 0]]) == [[255, 255]] }
 
 test "more rain is never paler" (first: Size, second: Size, others: List<Size>) {
@@ -35,4 +40,25 @@ test "a tile is drawn inside its own square" (x: u8, y: u8) {
   for corner in numbers.chunks(2) {
     expect 0 <= corner[0] - 24 * (Int(x) + 1) <= 24 and 0 <= corner[1] - 24 * (Int(y) + 1) <= 24
   }
+}
+
+type Drops = Int where 0 <= it <= 1000
+
+test "each tile's shade is drawn at that tile's own place" (rows: [[Drops; 3]; 2]) {
+  rainfall = rows.map(row => row.map(drops => Int(drops)))
+  var expected = List<Text>()
+  for y, row in shades(rainfall) {
+    for x, shade in row { expected.push("{color(shade).hex()} at {x + 1},{y + 1}") }
+  }
+
+  drawn = svg(rainfall).lines().filter(line => line.starts_with("<path")).map(line => {
+    [_, fill, _, path, _] = line.split('"').list() else panic("it has a fill and a path")
+    corners =
+      path.trim_chars(ascii_set("Mz")).words().filter_map(word => word.to_int()).chunks(2).list()
+
+    // The margin is one tile wide, so the tile's center gives its column and its row.
+    "{fill} at {corners.sum(it => it[0]) / 4 / 24},{corners.sum(it => it[1]) / 4 / 24}"
+  })
+
+  expect drawn == expected
 }
