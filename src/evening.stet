@@ -11,7 +11,8 @@ const max_effort = 1_000_000
 // Who is doing an errand, the line that it's written on, and the line of the call that led to it.
 pub data Doing { grandmother: Int, line: Int, call_line: Int }
 
-pub data Lift { by: Doing, beat: Int }
+// `stance` is the first one in her journey at which she holds the mat.
+pub data Lift { by: Doing, stance: Int, beat: Int }
 
 // An evening that's over. There's a journey for each grandmother, and a lift for each mat.
 pub type Evening {
@@ -22,14 +23,53 @@ pub type Evening {
   // Everyone is indoors, and has put her mat down.
   claim every her in @journeys { her.now().tile == her.door and her.now().load is none }
   claim every her in @journeys { her.now().beat <= @end }
+  // It ends as the last of them comes in, and no later.
+  claim if @journeys.is_empty() {
+    @end == 0
+  } else {
+    any her in @journeys { her.now().beat == @end }
+  }
+  // Each mat is lifted exactly once: when `lifts` says, and at no other point of anyone's journey.
+  claim every mat, lift in @lifts { took_place(lift, mat, @journeys) }
+  claim every grandmother, her in @journeys {
+    every i in 1..her.stances.size {
+      if her.lifted(i) is some(mat) {
+        0 <= mat < @lifts.size
+          and @lifts[mat].by.grandmother == grandmother
+          and @lifts[mat].stance == i
+      }
+    }
+  }
+
+spec fn took_place(lift: Lift, mat: Int, journeys: [Journey]) -> Bool {
+  her = journeys.get(lift.by.grandmother) else return false
+  her.lifted(lift.stance) == mat and her.stances[lift.stance].beat == lift.beat
+}
 
 // An evening that's under way. Each grandmother keeps her own time, so the calls can be taken in
 // the order that they're written. She only affects the others by getting to a mat first.
 type Chores { plan: read Script, journeys: List<Journey>, lifts: List<Lift?>, effort: Int = 0 }
   claim is_household(@journeys, @plan) and @lifts.size == @plan.mats.size
 
+// The lifts that have been noted are just those in the journeys. That's true between errands, but
+// not after one is refused, so it isn't a claim on Chores.
+spec fn is_tallied(journeys: [Journey], lifts: [Lift?]) -> Bool {
+  (every mat, noted in lifts {
+    if noted is some(lift) { took_place(lift, mat, journeys) }
+  })
+    and every grandmother, her in journeys {
+      every i in 1..her.stances.size {
+        if her.lifted(i) is some(mat) {
+          lifts.get(mat) is some(some(lift))
+            and lift.by.grandmother == grandmother
+            and lift.stance == i
+        }
+      }
+    }
+}
+
 // Each grandmother has a journey, with her own door and pace, in the script's yard.
-spec fn is_household(journeys: [Journey], plan: Script) -> Bool {
+pub spec fn is_household(journeys: [Journey], plan: Script) -> Bool {
   journeys.size == plan.grandmothers.size and every i, her in journeys {
     her.door == plan.grandmothers[i].door
       and her.pace == plan.grandmothers[i].pace
@@ -55,14 +95,35 @@ pub fn pass(plan: Script) -> Evening {
   for mat, lift in chores.lifts { lifts.push(lift else fail left_out(plan, mat)) }
 
   var journeys = List<Journey>(), end = 0
-  for her in chores.journeys {
+  for done, her in chores.journeys {
+    invariant journeys.size == done
+    invariant if done == 0 {
+      end == 0
+    } else {
+      any other in journeys { other.now().beat == end }
+    }
+
+    invariant every i in 0..done { journeys[i].continues(chores.journeys[i]) }
+
     var finished = her
     finished.come_home()
+    prove finished.now().beat >= 0
     end = max(end, finished.now().beat)
     journeys.push(finished)
   }
 
+  prove lifts.size == chores.lifts.size and every mat, lift in lifts { chores.lifts[mat] == lift }
+  prove every mat, lift in lifts { took_place(lift, mat, chores.journeys) }
+  prove every mat, lift in lifts { took_place(lift, mat, journeys) } by {
+    lifts_are_kept(chores.journeys[lift.by.grandmother], journeys[lift.by.grandmother])
+  }
+
   Evening { journeys, lifts, end }
+}
+
+proof fn lifts_are_kept(earlier: Journey, later: Journey) {
+  require later.continues(earlier)
+  claim every i in 0..later.stances.size { later.lifted(i) == earlier.lifted(i) }
 }
 
 fn left_out(plan: Script, mat: Int) -> Mistake {
@@ -74,6 +135,9 @@ fn left_out(plan: Script, mat: Int) -> Mistake {
 }
 
 fn Chores.answer(edit self, call: Call) {
+  proved require is_tallied(@journeys, @lifts)
+  claim if succeeds { is_tallied(@journeys, @lifts) }
+
   doing = Doing { grandmother: call.grandmother, line: call.line, call_line: call.line }
   @run(doing, call.errands, Bearing {}) catch TooDeep(_) {
     fail @refusal(doing, "can't keep track of so many routes, each inside another")
@@ -81,6 +145,8 @@ fn Chores.answer(edit self, call: Call) {
 }
 
 fn Chores.run(edit self, caller: Doing, errands: [Errand], outer: Bearing) {
+  proved require is_tallied(@journeys, @lifts)
+  claim if succeeds { is_tallied(@journeys, @lifts) }
   max_depth 200
 
   for errand in errands {
@@ -95,6 +161,9 @@ fn Chores.run(edit self, caller: Doing, errands: [Errand], outer: Bearing) {
 }
 
 fn Chores.perform(edit self, doing: Doing, act: Act, route_bearing: Bearing) {
+  proved require is_tallied(@journeys, @lifts)
+  claim if succeeds { is_tallied(@journeys, @lifts) }
+
   edit her = @journeys[doing.grandmother]
   stances_before = her.stances.size
   match act {
@@ -112,7 +181,7 @@ fn Chores.perform(edit self, doing: Doing, act: Act, route_bearing: Bearing) {
     fail @refusal(doing, explain(@plan, obstacle, her))
   }
 
-  beat = her.now().beat
+  (stance, beat) = (her.stances.size - 1, her.now().beat)
   @effort += max(her.stances.size - stances_before, 1)
   if @effort > max_effort {
     fail @refusal(
@@ -121,7 +190,7 @@ fn Chores.perform(edit self, doing: Doing, act: Act, route_bearing: Bearing) {
     )
   }
 
-  if act is :lift(mat) { @note_lift(mat, Lift { by: doing, beat }) }
+  if act is :lift(mat) { @note_lift(mat, Lift { by: doing, stance, beat }) }
 }
 
 fn total(legs: [Leg], route_bearing: Bearing) -> Offset {

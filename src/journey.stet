@@ -28,8 +28,20 @@ pub type Journey {
 }
   claim @stances.size > 0 and @stances[0] == Stance { beat: 0, tile: @door, load: none }
   claim every stance in @stances { @yard.has(stance.tile) }
+  claim every stance in @stances { 0 <= stance.beat <= @stances[@stances.size - 1].beat }
   claim every i in 1..@stances.size { walks_or_stands(@stances[i - 1], @stances[i], @pace) }
   claim every i in 1..@stances.size { handles_fairly(@stances[i - 1], @stances[i], @mats, @door) }
+
+// Returns the mat that she lifts as she takes stance `i`, if there is one.
+pub spec fn Journey.lifted(self, i: Int) -> Int? {
+  if 1 <= i < @stances.size and @stances[i - 1].load is none { @stances[i].load?.mat } else { none }
+}
+
+// This is the earlier journey, and then some more in which she lifts nothing.
+pub spec fn Journey.continues(self, earlier: Journey) -> Bool {
+  earlier.stances.is_prefix_of(@stances)
+    and every i in earlier.stances.size..@stances.size { @lifted(i) is none }
+}
 
 // She stays where she is, or goes one tile in exactly the time that her step takes.
 spec fn walks_or_stands(before: Stance, after: Stance, pace: Int) -> Bool {
@@ -74,6 +86,9 @@ pub fn Journey.walk(edit self, offset: Offset) {
     @now().beat == (old self).now().beat + offset.steps() * @pace
   }
 
+  claim @continues(old self)
+  claim every i in (old @stances).size..@stances.size { @stances[i].load == (old self).now().load }
+
   goal = @now().tile.plus(offset)
   if not @yard.has(goal) { fail Obstacle.fence(goal) }
 
@@ -114,6 +129,10 @@ fn advance(edit due: Int, distance: Int, steps: Int) -> Int {
 pub fn Journey.walk_to(edit self, tile: Tile) { @walk(@now().tile.offset_to(tile)) }
 
 pub fn Journey.wait_until(edit self, beat: Int) {
+  claim fails == (beat < (old self).now().beat)
+  claim @stances
+    == if fails { old @stances } else { old @stances + [Stance { ..(old self).now(), beat }] }
+
   now = @now()
   if beat < now.beat { fail Obstacle.too_late(beat) }
   @stances.push(Stance { ..now, beat })
@@ -124,6 +143,14 @@ pub fn Journey.lift(edit self, mat: Int) {
   require 0 <= mat < @mats.size
   claim succeeds == ((old self).now().load is none and @mats[mat].tiles.has((old self).now().tile))
 
+  // It takes no time, and she holds it by the tile that she's on.
+  claim if succeeds {
+    was = (old self).now()
+    @stances
+      == old @stances
+        + [Stance { ..was, load: Load { mat, lifted_at: was.tile, is_overhead: true } }]
+  }
+
   now = @now()
   if now.load is some(held) { fail Obstacle.arms_full(held.mat) }
   if not @mats[mat].tiles.has(now.tile) { fail Obstacle.out_of_reach(mat) }
@@ -132,6 +159,13 @@ pub fn Journey.lift(edit self, mat: Int) {
 
 // Unrolls her mat overhead, or rolls it up.
 pub fn Journey.hold(edit self, is_overhead: Bool) {
+  claim match (old self).now().load {
+    some(held) => succeeds
+      and @stances
+        == old @stances + [Stance { ..(old self).now(), load: Load { ..held, is_overhead } }]
+    none => fails and @stances == old @stances
+  }
+
   now = @now()
   held = now.load else fail Obstacle.empty_handed
   @stances.push(Stance { ..now, load: Load { ..held, is_overhead } })
@@ -140,6 +174,9 @@ pub fn Journey.hold(edit self, is_overhead: Bool) {
 // Walks to her door, and puts her mat indoors if she has one.
 pub fn Journey.come_home(edit self) {
   claim @now().tile == @door and @now().load is none
+  claim @now().beat
+    == (old self).now().beat + (old self).now().tile.offset_to(@door).steps() * @pace
+  claim @continues(old self)
 
   @walk_to(@door) catch _ { panic("her door is in the yard") }
   @stances.push(Stance { ..@now(), load: none })
