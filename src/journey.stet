@@ -31,6 +31,9 @@ pub type Journey {
   claim every stance in @stances { 0 <= stance.beat <= @stances[@stances.size - 1].beat }
   claim every i in 1..@stances.size { walks_or_stands(@stances[i - 1], @stances[i], @pace) }
   claim every i in 1..@stances.size { handles_fairly(@stances[i - 1], @stances[i], @mats, @door) }
+  claim every stance in @stances {
+    if stance.load is some(load) { 0 <= load.mat < @mats.size }
+  }
 
 // Returns the mat that she lifts as she takes stance `i`, if there is one.
 pub spec fn Journey.lifted(self, i: Int) -> Int? {

@@ -13,6 +13,7 @@ pub data Downpour { yard: Yard, storm: Storm, mats: List<Mat>, shelters: List<Sh
 // Returns the drops that reached each tile, in rows from north to south.
 pub fn Downpour.rainfall(self) -> List<List<Int>> {
   require @is_in_order()
+  proved require @is_in_order()
 
   // Once the storm has arrived, a tile gets its drops in each beat that nothing covers it.
   claim @yard.is_grid(result)
@@ -28,7 +29,7 @@ pub fn Downpour.rainfall(self) -> List<List<Int>> {
 }
 
 // The shelters are sorted by when they begin, and each is a real mat that's gone by the end.
-fn Downpour.is_in_order(self) -> Bool {
+pub fn Downpour.is_in_order(self) -> Bool {
   (every i in 1..@shelters.size { @shelters[i - 1].from <= @shelters[i].from })
     and @shelters.all(
       shelter => shelter.from <= shelter.to <= @end and 0 <= shelter.mat < @mats.size
@@ -72,22 +73,22 @@ fn Downpour.wet_beats(self, arrivals: [List<Int>]) -> List<List<Int>> {
 }
 
 // Here and below, x and y count a tile's column and row from 0.
-spec fn is_under(woven: [Tile], shift: Offset, x: Int, y: Int) -> Bool {
+pub spec fn is_under(woven: [Tile], shift: Offset, x: Int, y: Int) -> Bool {
   any tile in woven {
     tile.column + shift.east == x + 1 and tile.row + shift.south == y + 1
   }
 }
 
-spec fn Downpour.shades(self, shelter: Shelter, x: Int, y: Int) -> Bool {
+pub spec fn Downpour.shades(self, shelter: Shelter, x: Int, y: Int) -> Bool {
   0 <= shelter.mat < @mats.size and is_under(@mats[shelter.mat].tiles, shelter.shift, x, y)
 }
 
-spec fn Downpour.is_covered(self, x: Int, y: Int, beat: Int) -> Bool {
+pub spec fn Downpour.is_covered(self, x: Int, y: Int, beat: Int) -> Bool {
   any shelter in @shelters { shelter.from <= beat < shelter.to and @shades(shelter, x, y) }
 }
 
 // Counts the beats in `from..to` in which nothing covers the tile.
-spec fn Downpour.open_beats(self, x: Int, y: Int, from: Int, to: Int) -> Int {
+pub spec fn Downpour.open_beats(self, x: Int, y: Int, from: Int, to: Int) -> Int {
   decreases to - from
 
   if to <= from { return 0 }

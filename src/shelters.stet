@@ -1,29 +1,145 @@
 // Works out from an evening where each mat kept the rain off, and when.
-import ./evening { Evening }
-import ./ground { Offset }
-import ./journey { Journey }
+part proofs/shelters
+
+import ./evening { Evening, Lift }
+import ./ground { Offset, Tile }
+import ./journey { Journey, Stance }
+import ./mats { Mat }
 import ./rain { Downpour, Shelter }
 import ./script { Script }
+import ./storm
 
-pub fn downpour(plan: Script, over: Evening) -> Downpour {
-  var shelters = List<Shelter>()
-  for mat, lift in over.lifts {
-    shelters.push(Shelter { mat, shift: Offset { east: 0, south: 0 }, from: 0, to: lift.beat })
+// These say where the mats really were. They look only at the journeys, and not at the evening's
+// list of lifts, or at any Shelter. Here x and y count a tile's column and row from 0.
+spec fn is_sheltered(plan: Script, journeys: [Journey], x: Int, y: Int, beat: Int) -> Bool {
+  (any mat in 0..plan.mats.size {
+    lies_out(journeys, mat, beat) and has_strand(plan.mats[mat], x + 1, y + 1)
+  })
+    or any her in journeys {
+      carries_over(her, storm.downwind(plan.storm.from), x, y, beat)
+    }
+}
+
+// A mat lies where it was spread from beat 0 until somebody lifts it.
+spec fn lies_out(journeys: [Journey], mat: Int, beat: Int) -> Bool {
+  beat >= 0 and every her in journeys {
+    every i in 1..her.stances.size {
+      if her.lifted(i) == mat { beat < her.stances[i].beat }
+    }
   }
-
-  for her in over.journeys { shelters.append(overhead(her, plan.storm.slant())) }
-  shelters.sort_by_int(shelter => shelter.from)
-  Downpour { yard: plan.yard, storm: plan.storm, mats: plan.mats, shelters, end: over.end }
 }
 
 // Until a step is over, she and her mat count as being at the tile that she's leaving.
+spec fn carries_over(her: Journey, slant: Offset, x: Int, y: Int, beat: Int) -> Bool {
+  any i in 1..her.stances.size {
+    her.stances[i - 1].beat <= beat < her.stances[i].beat
+      and holds_over(her.stances[i - 1], her.mats, slant, x, y)
+  }
+}
+
+// The rain that's bound for the tile passes over a point that's one tile upwind. The strand that's
+// there is as far from her as it was from the tile where she lifted the mat.
+spec fn holds_over(stance: Stance, all_mats: [Mat], slant: Offset, x: Int, y: Int) -> Bool {
+  load = stance.load else return false
+  east_of_her = x + 1 - slant.east - stance.tile.column
+  south_of_her = y + 1 - slant.south - stance.tile.row
+  load.is_overhead
+    and all_mats.get(load.mat) is some(mat)
+    and has_strand(mat, load.lifted_at.column + east_of_her, load.lifted_at.row + south_of_her)
+}
+
+spec fn has_strand(mat: Mat, column: Int, row: Int) -> Bool {
+  any tile in mat.tiles { tile.column == column and tile.row == row }
+}
+
+pub fn downpour(plan: Script, over: Evening) -> Downpour {
+  proved require evening.is_household(over.journeys, plan) and over.lifts.size == plan.mats.size
+  claim result.yard == plan.yard and result.storm == plan.storm and result.end == over.end
+  claim result.is_in_order()
+  claim every y in 0..plan.yard.rows {
+    every x in 0..plan.yard.columns {
+      every beat in 0..over.end {
+        result.is_covered(x, y, beat) == is_sheltered(plan, over.journeys, x, y, beat)
+      }
+    }
+  }
+
+  var shelters = on_the_ground(over.lifts)
+  spec lying = shelters
+  shelters.append(all_overhead(over.journeys, plan.storm.slant()))
+  spec carried = shelters[lying.size..]
+  prove shelters == lying + carried
+    and are_carried(carried, over.journeys, storm.downwind(plan.storm.from))
+  prove every shelter in lying {
+    shelter.from <= shelter.to <= over.end and 0 <= shelter.mat < plan.mats.size
+  }
+
+  prove every shelter in carried {
+    shelter.from <= shelter.to <= over.end and 0 <= shelter.mat < plan.mats.size
+  }
+
+  shelters.sort_by_int(shelter => shelter.from)
+  prove every y in 0..plan.yard.rows {
+    every x in 0..plan.yard.columns {
+      every beat in 0..over.end {
+        any_covers(shelters, plan.mats, x, y, beat) == is_sheltered(plan, over.journeys, x, y, beat)
+      }
+    }
+  } by {
+    lying_is_right(plan, over, lying, x, y, beat)
+    carried_is_right(plan, over.journeys, carried, x, y, beat)
+    order_is_ignored(shelters, lying, carried, plan.mats, x, y, beat)
+  }
+
+  Downpour { yard: plan.yard, storm: plan.storm, mats: plan.mats, shelters, end: over.end }
+}
+
+fn on_the_ground(lifts: [Lift]) -> List<Shelter> {
+  claim are_lying(result, lifts)
+
+  List.filled_by(lifts.size, mat => Shelter {
+    mat,
+    shift: Offset { east: 0, south: 0 },
+    from: 0,
+    to: lifts[mat].beat,
+  })
+}
+
+fn all_overhead(journeys: [Journey], slant: Offset) -> List<Shelter> {
+  claim are_carried(result, journeys, slant)
+
+  var shelters = List<Shelter>()
+  for done, her in journeys {
+    invariant every shelter in shelters {
+      any other in journeys { is_of(shelter, other, slant) }
+    }
+
+    invariant every g in 0..done { are_listed(shelters, journeys[g], slant) }
+
+    shelters.append(overhead(her, slant))
+  }
+
+  shelters
+}
+
 fn overhead(her: Journey, slant: Offset) -> List<Shelter> {
+  claim every shelter in result { is_of(shelter, her, slant) }
+  claim are_listed(result, her, slant)
+
   var shelters = List<Shelter>()
   for i in 1..her.stances.size {
+    invariant every shelter in shelters { is_of(shelter, her, slant) }
+    invariant every j in 1..i {
+      if gives_shelter(her, j) {
+        any shelter in shelters { stands_for(shelter, her, j, slant) }
+      }
+    }
+
     (stance, next) = (her.stances[i - 1], her.stances[i])
     if stance.load is some(load) and load.is_overhead and stance.beat < next.beat {
       shift = load.lifted_at.offset_to(stance.tile.plus(slant))
       shelters.push(Shelter { mat: load.mat, shift, from: stance.beat, to: next.beat })
+      prove stands_for(shelters[shelters.size - 1], her, i, slant)
     }
   }
 
