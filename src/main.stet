@@ -27,7 +27,7 @@ table Exit   | code: u8 {
 fn draw(source: [u8]) -> Text {
   plan = script.read(source)
   over = evening.pass(plan)
-  mosaic.svg(shelters.downpour(plan, over).rainfall())
+  mosaic.svg(shelters.rainfall(plan, over))
 }
 
 fn tell_times(source: [u8]) -> Text {

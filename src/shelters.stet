@@ -9,6 +9,57 @@ import ./rain { Downpour, Shelter }
 import ./script { Script }
 import ./storm
 
+// Returns the drops that reached each tile during the evening, in rows from north to south.
+pub fn rainfall(plan: Script, over: Evening) -> List<List<Int>> {
+  proved require evening.is_household(over.journeys, plan) and over.lifts.size == plan.mats.size
+  claim plan.yard.is_grid(result)
+
+  // Once the storm has arrived, a tile gets its drops in each beat that no mat shelters it.
+  claim every y in 0..plan.yard.rows {
+    every x in 0..plan.yard.columns {
+      tile = Tile { column: x + 1, row: y + 1 }
+      arrival = plan.storm.arrival(plan.yard, tile)
+      result[y][x]
+        == bare_beats(plan, over.journeys, x, y, arrival, over.end) * plan.storm.drops(tile)
+    }
+  }
+
+  // Nothing but a mat keeps a tile dry once the front has crossed, and no rain gets through one.
+  claim every y in 0..plan.yard.rows {
+    every x in 0..plan.yard.columns {
+      991 * bare_beats(plan, over.journeys, x, y, plan.storm.crossing, over.end) <= result[y][x]
+        and result[y][x] <= 1000 * bare_beats(plan, over.journeys, x, y, 0, over.end)
+    }
+  }
+
+  falling = downpour(plan, over)
+  prove every y in 0..plan.yard.rows {
+    every x in 0..plan.yard.columns {
+      arrival = plan.storm.arrival(plan.yard, Tile { column: x + 1, row: y + 1 })
+      bare = bare_beats(plan, over.journeys, x, y, arrival, over.end)
+      falling.open_beats(x, y, arrival, over.end) == bare
+        and bare_beats(plan, over.journeys, x, y, plan.storm.crossing, over.end) <= bare
+        and 0 <= bare <= bare_beats(plan, over.journeys, x, y, 0, over.end)
+    }
+  } by {
+    arrival = plan.storm.arrival(plan.yard, Tile { column: x + 1, row: y + 1 })
+    open_is_bare(falling, plan, over.journeys, x, y, arrival, over.end)
+    later_is_drier(plan, over.journeys, x, y, 0, arrival, over.end)
+    later_is_drier(plan, over.journeys, x, y, arrival, plan.storm.crossing, over.end)
+  }
+
+  falling.rainfall()
+}
+
+// Counts the beats in `from..to` in which no mat shelters the tile.
+spec fn bare_beats(plan: Script, journeys: [Journey], x: Int, y: Int, from: Int, to: Int) -> Int {
+  decreases to - from
+
+  if to <= from { return 0 }
+  bare_beats(plan, journeys, x, y, from, to - 1)
+    + if is_sheltered(plan, journeys, x, y, to - 1) { 0 } else { 1 }
+}
+
 // These say where the mats really were. They look only at the journeys, and not at the evening's
 // list of lifts, or at any Shelter. Here x and y count a tile's column and row from 0.
 spec fn is_sheltered(plan: Script, journeys: [Journey], x: Int, y: Int, beat: Int) -> Bool {
@@ -52,7 +103,26 @@ spec fn has_strand(mat: Mat, column: Int, row: Int) -> Bool {
   any tile in mat.tiles { tile.column == column and tile.row == row }
 }
 
-pub fn downpour(plan: Script, over: Evening) -> Downpour {
+// No mat is in two places. While she holds one, it isn't on the ground, and nobody else ever has
+// it.
+pub proof fn a_mat_is_in_one_place(over: Evening, grandmother: Int, i: Int, mat: Int) {
+  require 0 <= grandmother < over.journeys.size
+  require 0 <= i < over.journeys[grandmother].stances.size
+  require over.journeys[grandmother].stances[i].load?.mat == mat
+  claim 0 <= mat < over.lifts.size and over.lifts[mat].by.grandmother == grandmother
+  claim every beat in over.journeys[grandmother].stances[i].beat..over.end {
+    not lies_out(over.journeys, mat, beat)
+  }
+
+  was_lifted(over, grandmother, i, mat)
+  prove every beat in over.journeys[grandmother].stances[i].beat..over.end {
+    not lies_out(over.journeys, mat, beat)
+  } by {
+    lies_until_its_lift(over, mat, beat)
+  }
+}
+
+fn downpour(plan: Script, over: Evening) -> Downpour {
   proved require evening.is_household(over.journeys, plan) and over.lifts.size == plan.mats.size
   claim result.yard == plan.yard and result.storm == plan.storm and result.end == over.end
   claim result.is_in_order()

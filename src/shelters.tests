@@ -1,7 +1,7 @@
 // Returns the beats that each tile spent in the rain.
 fn wet_beats(source: Str) -> List<List<Int>> {
   plan = script.read(source)
-  drops = downpour(plan, evening.pass(plan)).rainfall()
+  drops = rainfall(plan, evening.pass(plan))
   plan.yard.grid(tile => drops[tile.row - 1][tile.column - 1] / plan.storm.drops(tile))
 }
 

@@ -140,3 +140,52 @@ proof fn order_is_ignored(
   claim any_covers(sorted, all_mats, x, y, beat)
     == (any_covers(lying, all_mats, x, y, beat) or any_covers(carried, all_mats, x, y, beat))
 }
+
+proof fn open_is_bare(
+  falling: Downpour,
+  plan: Script,
+  journeys: [Journey],
+  x: Int,
+  y: Int,
+  from: Int,
+  to: Int,
+) {
+  require every beat in from..to {
+    falling.is_covered(x, y, beat) == is_sheltered(plan, journeys, x, y, beat)
+  }
+
+  claim falling.open_beats(x, y, from, to) == bare_beats(plan, journeys, x, y, from, to)
+  decreases to - from
+
+  if from < to { open_is_bare(falling, plan, journeys, x, y, from, to - 1) }
+}
+
+proof fn later_is_drier(
+  plan: Script,
+  journeys: [Journey],
+  x: Int,
+  y: Int,
+  early: Int,
+  late: Int,
+  to: Int,
+) {
+  require early <= late
+  claim 0
+    <= bare_beats(plan, journeys, x, y, late, to)
+    <= bare_beats(plan, journeys, x, y, early, to)
+  decreases to - early
+
+  if early < to { later_is_drier(plan, journeys, x, y, early, late, to - 1) }
+}
+
+proof fn was_lifted(over: Evening, grandmother: Int, i: Int, mat: Int) {
+  require 0 <= grandmother < over.journeys.size
+  require 0 <= i < over.journeys[grandmother].stances.size
+  require over.journeys[grandmother].stances[i].load?.mat == mat
+  claim 0 <= mat < over.lifts.size and over.lifts[mat].by.grandmother == grandmother
+  claim over.lifts[mat].beat <= over.journeys[grandmother].stances[i].beat
+  decreases i
+
+  her = over.journeys[grandmother]
+  if her.lifted(i) != mat { was_lifted(over, grandmother, i - 1, mat) }
+}
