@@ -1,0 +1,308 @@
+// A slow model of a whole evening, written from README.md. It makes up programs with any yard and
+// storm, woven mats and slanting walks, and shares no code with the program but the streaks.
+import ./evening
+import ./ground { Tile }
+import ./script
+import ./shelters
+
+type Spot = (Int, Int)
+
+// These are the eight directions, as a program names them, and a step in each.
+const compass = [
+  ("north", (0, -1)),
+  ("northeast", (1, -1)),
+  ("east", (1, 0)),
+  ("southeast", (1, 1)),
+  ("south", (0, 1)),
+  ("southwest", (-1, 1)),
+  ("west", (-1, 0)),
+  ("northwest", (-1, -1)),
+]
+
+// A Pick is wrapped round to fit whatever it chooses from.
+type Pick = Int where 0 <= it <= 23
+type Few = Int where 1 <= it <= 3
+type Span = Int where 1 <= it <= 7
+
+data Setting {
+  columns: Span,
+  rows: Span,
+  from: Pick,
+  crossing: Pick,
+  mats: [(Pick, Pick, [Bool; 9]); 3],
+  grandmothers: [(Pick, Few); 3],
+}
+
+type Errand =
+  | walk(Pick, Few)
+  | walk_to(Pick, Pick)
+  | walk_and_lift(mat: Few, strand: Pick)
+  | lift(mat: Few)
+  | fetch(mat: Few, is_overhead: Bool)
+  | roll_up
+  | unroll
+  | wait(Few)
+  | wait_until(Pick)
+  | come_home
+
+data Rug { strands: List<Spot>, middle: Spot, lifted: (Int, Int)? = none }  // a beat and a line
+
+// `shadows` has the tiles that her mat sheltered in each beat so far, so its size is her time.
+data Walker {
+  door: Spot,
+  pace: Int,
+  at: Spot,
+  held: List<Spot> = [],  // the strands, as seen from her
+  is_overhead: Bool = false,
+  shadows: List<List<Spot>> = [],
+}
+
+data Model {
+  setting: Setting,
+  lines: List<Text> = [],
+  rugs: List<Rug> = [],
+  walkers: List<Walker> = [],
+}
+
+data Impossible { line: Int }
+
+fn Model.new(setting: Setting) -> Model {
+  var model = Model { setting }
+  crossing = if setting.crossing == 0 { "" } else { ", crossing in {setting.crossing} beats" }
+  model.lines.push("The yard is {setting.columns} by {setting.rows}.")
+  model.lines.push("The storm comes from the {compass[setting.from % 8].0}{crossing}.")
+  for (column, row, pattern) in setting.mats { model.spread(model.spot(column, row), pattern) }
+
+  edge =
+    model.spots().filter(((x, y)) => x == 1 or y == 1 or x == setting.columns or y == setting.rows)
+  for i, (place, pace) in setting.grandmothers {
+    door = edge[place % edge.size]
+    model.lines.push(
+      "Grandmother G{i + 1} comes out at {door.0},{door.1}, and takes {pace} beats a step."
+    )
+    model.walkers.push(Walker { door, pace, at: door })
+  }
+
+  model
+}
+
+fn Model.spot(self, column: Int, row: Int) -> Spot {
+  (column % @setting.columns + 1, row % @setting.rows + 1)
+}
+
+fn Model.spots(self) -> List<Spot> {
+  List.filled_by(@setting.columns * @setting.rows, i => @spot(i, i / @setting.columns))
+}
+
+// The pattern is 3 by 3, less whatever would lie outside the yard.
+fn Model.spread(edit self, center: Spot, pattern: [Bool]) {
+  square = List.filled_by(9, i => (center.0 + i % 3 - 1, center.1 + i / 3 - 1))
+  var strands =
+    square.filter(it => @spots().has(it) and square.find(it).map(i => pattern[i]) == true)
+  if strands.is_empty() { strands.push(center) }
+  middle = strands.min_by(((x, y)) => (x - center.0).pow(2) + (y - center.1).pow(2))
+    else panic("it has a strand")
+  @rugs.push(Rug { strands, middle })
+
+  @lines.push("Weave w{@rugs.size}:")
+  for row in square.chunks(3) {
+    @lines.push("  " + row.map(it => if strands.has(it) { "x" } else { "." }).join(""))
+  }
+
+  @lines.push("Spread m{@rugs.size}, shaped like w{@rugs.size}, at {center.0},{center.1}.")
+}
+
+// Adds a call to the program, and then lives through it.
+fn Model.call(edit self, who: Int, errand: Errand) {
+  @lines.push("G{who + 1}, {@words(errand)}!")
+  (at, now) = (@walkers[who].at, @walkers[who].shadows.size)
+  match errand {
+    :walk(way, steps) => {
+      (east, south) = compass[way % 8].1
+      @walk(who, (at.0 + east * steps, at.1 + south * steps))
+    }
+    :walk_to(column, row) => @walk(who, @spot(column, row))
+    :walk_and_lift(mat, strand) => {
+      @walk(who, @strand(mat, strand))
+      @lift(who, mat)
+    }
+    :lift(mat) => @lift(who, mat)
+    :fetch(mat, is_overhead) => {
+      @walk(who, @rugs[mat - 1].middle)
+      @lift(who, mat)
+      @walkers[who].is_overhead = is_overhead
+      @come_home(who)
+    }
+    :roll_up | :unroll => {
+      @insist(not @walkers[who].held.is_empty())
+      @walkers[who].is_overhead = errand is :unroll
+    }
+    :wait(beats) => @stand(who, beats)
+    :wait_until(beat) => {
+      @insist(beat + 1 >= now)
+      @stand(who, beat + 1 - now)
+    }
+    :come_home => @come_home(who)
+  }
+}
+
+fn Model.words(self, errand: Errand) -> Text {
+  match errand {
+    :walk(way, steps) => "walk {steps} {compass[way % 8].0}"
+    :walk_to(column, row) => "walk to {@spot(column, row).0},{@spot(column, row).1}"
+    :walk_and_lift(mat, strand) =>
+      "walk to {@strand(mat, strand).0},{@strand(mat, strand).1}, and lift m{mat}"
+    :lift(mat) => "lift m{mat}"
+    :fetch(mat, is_overhead) => if is_overhead { "fetch m{mat} overhead" } else { "fetch m{mat}" }
+    :roll_up => "roll it up"
+    :unroll => "unroll it"
+    :wait(beats) => "wait {beats} beats"
+    :wait_until(beat) => "wait until beat {beat + 1}"
+    :come_home => "come home"
+  }
+}
+
+fn Model.strand(self, mat: Int, pick: Int) -> Spot {
+  @rugs[mat - 1].strands[pick % @rugs[mat - 1].strands.size]
+}
+
+fn Model.insist(self, is_possible: Bool) {
+  if not is_possible { fail Impossible { line: @lines.size } }
+}
+
+fn Model.stand(edit self, who: Int, beats: Int) {
+  upwind = compass[@setting.from % 8].1
+  edit her = @walkers[who]
+  shadow = her.held.map(((x, y)) => (her.at.0 + x - upwind.0, her.at.1 + y - upwind.1))
+  for _ in 0..beats {
+    her.shadows.push(if her.is_overhead { shadow } else { [] })
+  }
+}
+
+// After each step, she's on the tile that's nearest to the straight line.
+fn Model.walk(edit self, who: Int, goal: Spot) {
+  @insist(@spots().has(goal))
+  start = @walkers[who].at
+  (east, south) = (goal.0 - start.0, goal.1 - start.1)
+  steps = max(east.abs(), south.abs())
+  for step in 1..=steps {
+    @stand(who, @walkers[who].pace)
+    @walkers[who].at =
+      (start.0 + rounded(east * step, steps), start.1 + rounded(south * step, steps))
+  }
+}
+
+fn rounded(top: Int, bottom: Int) -> Int {
+  (F64(top) / F64(bottom)).round().to_int() else panic("it's small")
+}
+
+fn Model.lift(edit self, who: Int, mat: Int) {
+  (at, now) = (@walkers[who].at, @walkers[who].shadows.size)
+  @insist(@walkers[who].held.is_empty() and @rugs[mat - 1].strands.has(at))
+  if @rugs[mat - 1].lifted is some((beat, line)) {
+    fail Impossible { line: if now < beat { line } else { @lines.size } }
+  }
+
+  @rugs[mat - 1].lifted = (now, @lines.size)
+  @walkers[who].held = @rugs[mat - 1].strands.map(((x, y)) => (x - at.0, y - at.1))
+  @walkers[who].is_overhead = true
+}
+
+fn Model.come_home(edit self, who: Int) {
+  @walk(who, @walkers[who].door)
+  @walkers[who].held = []
+}
+
+// Counts the beats in which rain reaches the tile, once everyone is home.
+fn Model.wet_beats(self, spot: Spot) -> Int {
+  (east, south) = compass[@setting.from % 8].1
+  depths = @spots().map(((x, y)) => -x * east - y * south).sorted()
+  depth = -spot.0 * east - spot.1 * south - depths[0]
+  arrival = @setting.crossing * depth / max(depths[depths.size - 1] - depths[0], 1)
+
+  var wet = 0
+  for beat in arrival..(@walkers.map(her => her.shadows.size).max() else 0) {
+    is_covered = @rugs.any(
+      rug => rug.strands.has(spot) and rug.lifted is some((lift, _)) and beat < lift
+    ) or @walkers.any(her => her.shadows.get(beat)?.has(spot) == true)
+    if not is_covered { wet += 1 }
+  }
+
+  wet
+}
+
+fn blamed_line(model: Model) -> Int? {
+  plan = script.read(model.lines.join("\n"))
+  _ = evening.pass(plan) catch mistake { return mistake.line }
+  none
+}
+
+// Keeps each call that's possible, and checks that the program blames the right line for the rest.
+fn Model.try_call(edit self, who: Int, errand: Errand) {
+  var tried = copy self
+  tried.call(who, errand) catch impossible {
+    expect blamed_line(tried) == impossible.line
+    return
+  }
+
+  self = tried
+}
+
+fn check_evening(setting: Setting, calls: [(Few, Errand)]) {
+  var model = Model(setting)
+  for (who, errand) in calls { model.try_call(who - 1, errand) }
+  for mat in 1..=3 {
+    if model.rugs[mat - 1].lifted is none {
+      expect blamed_line(model) == 2 + 5 * mat  // That's where it was spread.
+      model.call(mat - 1, :come_home)
+      model.call(mat - 1, :fetch(mat, true))
+    }
+  }
+
+  plan = script.read(model.lines.join("\n"))
+  over = evening.pass(plan)
+  for who in 0..3 { model.come_home(who) }
+  expect over.lifts.map(lift => (lift.beat, lift.by.line))
+    == model.rugs.filter_map(rug => rug.lifted)
+  expect shelters.rainfall(plan, over).flat_map(row => copy row)
+    == model.spots().map(((column, row)) => {
+      model.wet_beats((column, row)) * plan.storm.drops(Tile { column, row })
+    })
+}
+
+test "any evening gets the model's rain, and each impossible errand its own line" (
+  setting: Setting,
+  calls: List<(Few, Errand)>,
+) {
+  check_evening(setting, calls)
+}
+
+test "woven mats that cross on slanting paths get the model's rain, in every storm" {
+  (x, o) = (true, false)
+  setting = Setting {
+    columns: 7,
+    rows: 6,
+    from: each(0..8),
+    crossing: each(0, 5, 23),
+    mats: [
+      (1, 1, [x, x, o, o, o, x, x, o, o]),
+      (2, 2, [x, o, x, o, x, o, o, o, x]),
+      (5, 4, [o, x, o, x, o, x, o, x, x]),
+    ],
+    grandmothers: [(0, 1), (21, 2), (6, 3)],
+  }
+
+  check_evening(setting, [
+    (1, :walk_and_lift(1, 2)),
+    (2, :walk_and_lift(2, 0)),
+    (1, :walk(3, 3)),
+    (3, :fetch(2, false)),
+    (2, :walk_to(6, 2)),
+    (1, :roll_up),
+    (1, :walk(7, 1)),
+    (1, :unroll),
+    (1, :wait_until(14)),
+    (1, :come_home),
+    (1, :fetch(3, true)),
+  ])
+}
