@@ -100,13 +100,64 @@ const sampler = """
   Ina, fetch the reed overhead, wait until beat 90, fetch the twin, and fetch the veil!
   """
 
-test "a program with any one word replaced is drawn, or else one of its lines is named" {
+// What becomes of the sampler when one of its words is replaced.
+type Fate = drawn | blames_that_line | blames_the_next_line | blames(Int)
+
+// The damaged line is the one to blame, except in these cases. `before` is the word before.
+table fate(before: Str, word: Str, replacement: Str) -> Fate {
+  // It's still a good program.
+  _                               | "The" or "the" or "a" or "and" | ""                                      => :drawn
+  ""                              | "The"                          | "\n"                                    => :drawn
+  "east,"                         | "and"                          | "\n"                                    => :drawn
+  "in"                            | "5"                            | "1" or "1000000"                        => :drawn
+  "by"                            | "3,"                           | "1"                                     => :drawn
+  "crescent," or "takes" or "hop" | "2"                            | "1"                                     => :drawn
+  "beat"                          | "90,"                          | "1000000"                               => :drawn
+  _                               | "moon," or "6,5,"              | "moon"                                  => :drawn
+  "lift"                          | "it,"                          | "it" or "moon"                          => :drawn
+  "unroll"                        | "it,"                          | "it"                                    => :drawn
+  _                               | "mirrored," or "overhead," or "growing.\nIna," | ""                      => :drawn
+  _                               | ""                             | "\n"                                    => :drawn
+
+  // The line is cut after a whole sentence, so the mistake is what's left over.
+  _                               | "crossing" or "woven" or "x.x\nSpread" or "Walk" or "wait" or "lift" | "\n" => :blames_the_next_line
+  _                               | "follow" or "facing" or "veering" or "growing.\nIna," or "unroll" | "\n" => :blames_the_next_line
+  _                               | "mirrored," or "upside" or "come" or "overhead," | "\n"                  => :blames_the_next_line
+  "north" or "hop" or "up," or "down," or "90," or "twin," | _     | "\n"                                    => :blames_the_next_line
+  "and"                           | "fetch"                        | "\n"                                    => :blames_the_next_line
+
+  // The line makes sense, but another one no longer does.
+  "is"                            | "12"                           | "1"                                     => :blames(5)  // The moon is outside the yard.
+  _                               | "Ina"                          | "moon"                                  => :blames(12)  // There's no Ina to call.
+  "takes" or "wait"               | _                              | "1000000"                               => :blames(14)  // She's too late for beat 90.
+  "hop"                           | "2"                            | "1000000"                               => :blames(11)  // The route takes her past the fence.
+  _                               | _                              | _                                       => :blames_that_line
+}
+
+test "a program with any one word replaced is drawn, or else just the right line is blamed" {
   expect fills(draw(sampler)).size == 12 * 9
   var pieces = sampler.split(' ').map(piece => "{piece}")
-  pieces[each(0..pieces.size)] = each("", "0", "1", "1000000", "it", "moon", "\n")
-  source = pieces.join(" ")
-  _ = draw(source) catch mistake {
-    expect 1 <= mistake.line <= source.lines().size
+  at = each(0..pieces.size)
+  replacement = each("", "0", "1", "1000000", "it", "moon", "\n")
+  damaged_line = pieces[..at].join(" ").count("\n") + 1
+  outcome = if replacement == pieces[at] {
+    Fate.drawn
+  } else {
+    fate(pieces.get(at - 1) else "", pieces[at], replacement)
+  }
+
+  expected: Int? = match outcome {
+    :drawn => none
+    :blames_that_line => damaged_line
+    :blames_the_next_line => damaged_line + 1
+    :blames(line) => line
+  }
+
+  pieces[at] = replacement
+  picture = draw(pieces.join(" ")) catch mistake {
+    expect mistake.line == expected
     return
   }
+
+  expect expected is none and fills(picture).size == 12 * 9
 }
