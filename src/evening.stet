@@ -164,6 +164,25 @@ fn Chores.perform(edit self, doing: Doing, act: Act, route_bearing: Bearing) {
   proved require is_tallied(@journeys, @lifts)
   claim if succeeds { is_tallied(@journeys, @lifts) }
 
+  // An errand is refused just when it's impossible, or the evening has no more room.
+  spec her_before = (old @journeys)[doing.grandmother]
+  claim fails
+    == (not is_possible(act, route_bearing, her_before, old @lifts) or @effort > max_effort)
+
+  // The refusal names the errand's line, unless it turns out that a lift on another line was too
+  // late.
+  claim if fails Mistake { line, .. } {
+    if @effort <= max_effort
+        and act is :lift(mat)
+        and can_lift(her_before, mat)
+        and (old @lifts)[mat] is some(other)
+        and her_before.now().beat < other.beat {
+      line == other.by.line
+    } else {
+      line == doing.line
+    }
+  }
+
   edit her = @journeys[doing.grandmother]
   stances_before = her.stances.size
   match act {
@@ -191,6 +210,24 @@ fn Chores.perform(edit self, doing: Doing, act: Act, route_bearing: Bearing) {
   }
 
   if act is :lift(mat) { @note_lift(mat, Lift { by: doing, stance, beat }) }
+}
+
+spec fn is_possible(act: Act, route_bearing: Bearing, her: Journey, lifts: [Lift?]) -> Bool {
+  now = her.now()
+  match act {
+    :walk(legs) => her.yard.has(now.tile.plus(total(legs, route_bearing)))
+    :walk_to(tile) => her.yard.has(tile)
+    :walk_to_mat(mat) => her.yard.has(her.mats[mat].middle)
+    :lift(mat) => can_lift(her, mat) and lifts[mat] is none
+    :roll_up | :unroll => now.load is not none
+    :wait(beats) => beats >= 0
+    :wait_until(beat) => beat >= now.beat
+    :come_home | :follow(_, _) => true
+  }
+}
+
+spec fn can_lift(her: Journey, mat: Int) -> Bool {
+  her.now().load is none and her.mats[mat].tiles.has(her.now().tile)
 }
 
 fn total(legs: [Leg], route_bearing: Bearing) -> Offset {
