@@ -24,13 +24,15 @@ table Exit   | code: u8 {
   bad_output | 3
 }
 
-fn draw(source: [u8]) -> Text {
+// With no ports, these two can't see a clock, a file or a source of chance, so the same program
+// always gives the same answer.
+fn draw(source: [u8]) -> Text uses nothing {
   plan = script.read(source)
   over = evening.pass(plan)
   mosaic.svg(shelters.rainfall(plan, over))
 }
 
-fn tell_times(source: [u8]) -> Text {
+fn tell_times(source: [u8]) -> Text uses nothing {
   plan = script.read(source)
   timetable.text(plan, evening.pass(plan))
 }
@@ -46,6 +48,10 @@ fn is_out_the_program(options: Options) -> Bool {
 }
 
 fn main() -> u8 {
+  // A program with a mistake in it gets no picture, and doesn't pass for a success.
+  claim before io.save_or_print(_, _) { draw returned _ or tell_times returned _ }
+  claim if draw failed or tell_times failed { result == 1 }
+
   options = cli.read<Options>("rain") catch e { return cli.report(e) }
   source = io.reader_or_stdin(options.file?.path()).read_all() catch e {
     return report(:bad_input, "{e}")

@@ -27,6 +27,8 @@ data Frame { x: F64, y: F64, spine_east: F64, spine_south: F64, length: F64, wid
 
 // Returns none if the mat is so thin or so open that it covers no tile.
 pub fn spread(shape: Shape, layout: Layout, weave: Weave = solid) -> Mat? {
+  claim if result is some(mat) { mat.tiles.has(mat.middle) }
+
   frame = Frame.of(shape, layout)
   (x, y) = center(layout)
   anchor = Tile { column: whole(x), row: whole(y) }

@@ -26,7 +26,17 @@ pub data Script {
   calls: List<Call> = [],
 }
 
+// Each mat lies inside the yard with its middle on a strand, so that it can be fetched, and each
+// door is on the yard's edge.
+spec fn Script.is_laid_out(self) -> Bool {
+  (every mat in @mats {
+    mat.tiles.has(mat.middle) and every tile in mat.tiles { @yard.has(tile) }
+  }) and every her in @grandmothers { @yard.is_on_edge(her.door) }
+}
+
 pub fn read(source: [u8]) -> Script {
+  claim if succeeds { result.is_laid_out() }
+
   var paragraphs = words.paragraphs(source)
   if paragraphs.is_empty() { fail Mistake { line: 1, explanation: yard_comes_first } }
   yard = read_yard(edit paragraphs[0].head)
