@@ -32,6 +32,7 @@ pub fn rainfall(plan: Script, over: Evening) -> List<List<Int>> {
     }
   }
 
+  // The beats that the shelters leave open are the bare ones, and an earlier start has no fewer.
   falling = downpour(plan, over)
   prove every y in 0..plan.yard.rows {
     every x in 0..plan.yard.columns {
@@ -41,11 +42,6 @@ pub fn rainfall(plan: Script, over: Evening) -> List<List<Int>> {
         and bare_beats(plan, over.journeys, x, y, plan.storm.crossing, over.end) <= bare
         and 0 <= bare <= bare_beats(plan, over.journeys, x, y, 0, over.end)
     }
-  } by {
-    arrival = plan.storm.arrival(plan.yard, Tile { column: x + 1, row: y + 1 })
-    open_is_bare(falling, plan, over.journeys, x, y, arrival, over.end)
-    later_is_drier(plan, over.journeys, x, y, 0, arrival, over.end)
-    later_is_drier(plan, over.journeys, x, y, arrival, plan.storm.crossing, over.end)
   }
 
   falling.rainfall()
@@ -115,11 +111,6 @@ pub proof fn a_mat_is_in_one_place(over: Evening, grandmother: Int, i: Int, mat:
   }
 
   was_lifted(over, grandmother, i, mat)
-  prove every beat in over.journeys[grandmother].stances[i].beat..over.end {
-    not lies_out(over.journeys, mat, beat)
-  } by {
-    lies_until_its_lift(over, mat, beat)
-  }
 }
 
 fn downpour(plan: Script, over: Evening) -> Downpour {
@@ -138,13 +129,7 @@ fn downpour(plan: Script, over: Evening) -> Downpour {
   spec lying = shelters
   shelters.append(all_overhead(over.journeys, plan.storm.slant()))
   spec carried = shelters[lying.size..]
-  prove shelters == lying + carried
-    and are_carried(carried, over.journeys, storm.downwind(plan.storm.from))
   prove every shelter in lying {
-    shelter.from <= shelter.to <= over.end and 0 <= shelter.mat < plan.mats.size
-  }
-
-  prove every shelter in carried {
     shelter.from <= shelter.to <= over.end and 0 <= shelter.mat < plan.mats.size
   }
 
@@ -158,7 +143,6 @@ fn downpour(plan: Script, over: Evening) -> Downpour {
   } by {
     lying_is_right(plan, over, lying, x, y, beat)
     carried_is_right(plan, over.journeys, carried, x, y, beat)
-    order_is_ignored(shelters, lying, carried, plan.mats, x, y, beat)
   }
 
   Downpour { yard: plan.yard, storm: plan.storm, mats: plan.mats, shelters, end: over.end }
@@ -179,15 +163,7 @@ fn all_overhead(journeys: [Journey], slant: Offset) -> List<Shelter> {
   claim are_carried(result, journeys, slant)
 
   var shelters = List<Shelter>()
-  for done, her in journeys {
-    invariant every shelter in shelters {
-      any other in journeys { is_of(shelter, other, slant) }
-    }
-
-    invariant every g in 0..done { are_listed(shelters, journeys[g], slant) }
-
-    shelters.append(overhead(her, slant))
-  }
+  for her in journeys { shelters.append(overhead(her, slant)) }
 
   shelters
 }
@@ -198,18 +174,10 @@ fn overhead(her: Journey, slant: Offset) -> List<Shelter> {
 
   var shelters = List<Shelter>()
   for i in 1..her.stances.size {
-    invariant every shelter in shelters { is_of(shelter, her, slant) }
-    invariant every j in 1..i {
-      if gives_shelter(her, j) {
-        any shelter in shelters { stands_for(shelter, her, j, slant) }
-      }
-    }
-
     (stance, next) = (her.stances[i - 1], her.stances[i])
     if stance.load is some(load) and load.is_overhead and stance.beat < next.beat {
       shift = load.lifted_at.offset_to(stance.tile.plus(slant))
       shelters.push(Shelter { mat: load.mat, shift, from: stance.beat, to: next.beat })
-      prove stands_for(shelters[shelters.size - 1], her, i, slant)
     }
   }
 

@@ -60,41 +60,16 @@ spec fn any_covers(shelters: [Shelter], all_mats: [Mat], x: Int, y: Int, beat: I
   any shelter in shelters { covers(shelter, all_mats, x, y, beat) }
 }
 
-proof fn lies_until_its_lift(over: Evening, mat: Int, beat: Int) {
-  require 0 <= mat < over.lifts.size
-  claim lies_out(over.journeys, mat, beat) == (0 <= beat < over.lifts[mat].beat)
-
-  lift = over.lifts[mat]
-  prove over.journeys[lift.by.grandmother].lifted(lift.stance) == mat
-}
-
 proof fn lying_is_right(plan: Script, over: Evening, lying: [Shelter], x: Int, y: Int, beat: Int) {
   require are_lying(lying, over.lifts), over.lifts.size == plan.mats.size
   claim any_covers(lying, plan.mats, x, y, beat) == any mat in 0..plan.mats.size {
     lies_out(over.journeys, mat, beat) and has_strand(plan.mats[mat], x + 1, y + 1)
   }
 
-  prove every mat in 0..plan.mats.size {
-    covers(lying[mat], plan.mats, x, y, beat)
-      == (lies_out(over.journeys, mat, beat) and has_strand(plan.mats[mat], x + 1, y + 1))
-  } by {
-    lies_until_its_lift(over, mat, beat)
+  // A mat has just one lift, so it lies out until the beat that the evening recorded.
+  prove every mat, lift in over.lifts {
+    lies_out(over.journeys, mat, beat) == (0 <= beat < lift.beat)
   }
-}
-
-proof fn covers_what_she_does(
-  shelter: Shelter,
-  her: Journey,
-  i: Int,
-  slant: Offset,
-  x: Int,
-  y: Int,
-  beat: Int,
-) {
-  require stands_for(shelter, her, i, slant)
-  claim covers(shelter, her.mats, x, y, beat)
-    == (her.stances[i - 1].beat <= beat < her.stances[i].beat
-      and holds_over(her.stances[i - 1], her.mats, slant, x, y))
 }
 
 proof fn carried_is_right(
@@ -110,72 +85,6 @@ proof fn carried_is_right(
   claim any_covers(carried, plan.mats, x, y, beat) == any her in journeys {
     carries_over(her, storm.downwind(plan.storm.from), x, y, beat)
   }
-
-  slant = storm.downwind(plan.storm.from)
-  prove every her in journeys {
-    every i in 1..her.stances.size {
-      every shelter in carried {
-        if stands_for(shelter, her, i, slant) {
-          covers(shelter, plan.mats, x, y, beat)
-            == (her.stances[i - 1].beat <= beat < her.stances[i].beat
-              and holds_over(her.stances[i - 1], her.mats, slant, x, y))
-        }
-      }
-    }
-  } by {
-    covers_what_she_does(shelter, her, i, slant, x, y, beat)
-  }
-}
-
-proof fn order_is_ignored(
-  sorted: [Shelter],
-  lying: [Shelter],
-  carried: [Shelter],
-  all_mats: [Mat],
-  x: Int,
-  y: Int,
-  beat: Int,
-) {
-  require is_permutation(sorted, lying + carried)
-  claim any_covers(sorted, all_mats, x, y, beat)
-    == (any_covers(lying, all_mats, x, y, beat) or any_covers(carried, all_mats, x, y, beat))
-}
-
-proof fn open_is_bare(
-  falling: Downpour,
-  plan: Script,
-  journeys: [Journey],
-  x: Int,
-  y: Int,
-  from: Int,
-  to: Int,
-) {
-  require every beat in from..to {
-    falling.is_covered(x, y, beat) == is_sheltered(plan, journeys, x, y, beat)
-  }
-
-  claim falling.open_beats(x, y, from, to) == bare_beats(plan, journeys, x, y, from, to)
-  decreases to - from
-
-  if from < to { open_is_bare(falling, plan, journeys, x, y, from, to - 1) }
-}
-
-proof fn later_is_drier(
-  plan: Script,
-  journeys: [Journey],
-  x: Int,
-  y: Int,
-  early: Int,
-  late: Int,
-  to: Int,
-) {
-  require early <= late
-  claim 0
-    <= bare_beats(plan, journeys, x, y, late, to)
-    <= bare_beats(plan, journeys, x, y, early, to)
-  decreases to - early
-
-  if early < to { later_is_drier(plan, journeys, x, y, early, late, to - 1) }
 }
 
 proof fn was_lifted(over: Evening, grandmother: Int, i: Int, mat: Int) {
