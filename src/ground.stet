@@ -47,6 +47,10 @@ pub fn Yard.has(self, tile: Tile) -> Bool {
 }
 
 pub fn Yard.is_on_edge(self, tile: Tile) -> Bool {
+  // The nearest fence is right beside it.
+  claim result
+    == (min(min(tile.column - 1, @columns - tile.column), min(tile.row - 1, @rows - tile.row)) == 0)
+
   @has(tile) and (tile.column == 1 or tile.column == @columns or tile.row == 1 or tile.row == @rows)
 }
 

@@ -129,7 +129,11 @@ fn advance(edit due: Int, distance: Int, steps: Int) -> Int {
   distance.sign()
 }
 
-pub fn Journey.walk_to(edit self, tile: Tile) { @walk(@now().tile.offset_to(tile)) }
+pub fn Journey.walk_to(edit self, tile: Tile) {
+  claim if @yard.has(tile) { succeeds and @now().tile == tile } else { fails }
+
+  @walk(@now().tile.offset_to(tile))
+}
 
 pub fn Journey.wait_until(edit self, beat: Int) {
   claim fails == (beat < (old self).now().beat)

@@ -51,6 +51,9 @@ fn main() -> u8 {
   // A program with a mistake in it gets no picture, and doesn't pass for a success.
   claim before io.save_or_print(_, _) { draw returned _ or tell_times returned _ }
   claim if draw failed or tell_times failed { result == 1 }
+  claim never uses Console except [io.save_or_print, cli.read, cli.report]
+  claim never uses Stdout except [io.save_or_print, cli.read, cli.report]
+  claim never uses files except [files.read, io.save_or_print, io.is_same_file]
 
   options = cli.read<Options>("rain") catch e { return cli.report(e) }
   source = io.reader_or_stdin(options.file?.path()).read_all() catch e {
