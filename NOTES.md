@@ -7,7 +7,8 @@
   the last mat, so on a fixed scale nothing would be bone white. Each picture has its own scale.
 - SPEC.md gives no limits. So that a slip gets an explanation and doesn't exhaust memory, a yard has at
   most 1,000 tiles a side, a number is at most a million, an evening has at most a million steps and
-  errands, and routes nest fewer than 200 deep.
+  errands, and routes nest fewer than 200 deep. The walk home that nobody asked for isn't counted,
+  since it's never longer than the walk out.
 
 ## What must always hold
 1. A tile is wetted for exactly the beats that it lay uncovered under the storm. Nothing but rain
@@ -36,5 +37,7 @@
 - If two grandmothers lift one mat, the later in time is refused. In a tie, it's the later call.
 - It's impossible to wait until a beat that has passed.
 - Mirroring, turning and growing change walks by direction. Named tiles and mats stay where they are.
-- Only the first mistake is reported. One in a route names its own line, and then the call's.
+- Only the first mistake is reported. The whole program is read before any errand is done, so a line
+  that can't be read comes before an impossible errand above it. An impossible errand in a route names
+  its own line, and then the call's.
 - `-o` refuses to overwrite the program that's named on the command line.

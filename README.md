@@ -111,21 +111,43 @@ A route can hold any errands. After `follow` and its name, add any of these:
 
 ## What's proved, and what's tested
 
+The proofs start from a program that has been read, and stop at the tiles' shades. They're about
+runs that finish, and don't rule out a crash or running out of memory. The claims share a few
+one-line definitions with the code, such as what's inside the yard and how far apart two tiles are.
+
 Proved:
+- Each mat lies inside the yard, with its middle on a strand, and each door is on the yard's edge.
 - A grandmother starts at her own door, stays in the yard, and moves only to a neighboring tile, in
   exactly the beats that her step takes. A walk that she finishes ends where it was aimed.
 - A mat only comes into her hands while she stands on it, and only leaves them at her door.
-- When the evening ends, every grandmother is at her door with empty hands.
-- Given where each mat gave shelter and when, a tile gets rain in exactly the beats after the storm's
-  arrival in which nothing covered it.
-- A tile that got more rain never has a paler shade. One that stayed dry is bone white, and if any
-  rain fell, the wettest has the darkest shade.
+- Each mat is lifted exactly once. While she holds it, it isn't on the ground, and nobody else ever
+  has it.
+- The evening ends as the last grandmother comes in, with everyone at her door and empty-handed.
+- A single errand is refused just when it's impossible, or the evening has run out of steps. The
+  refusal has that errand's line, or for a mat that's lifted twice, the line of the later lift.
+- After the storm reaches a tile, the tile gets rain in exactly the beats in which no mat shelters it.
+  A mat shelters the tiles under its strands until the beat at which she lifts it in her journey, and
+  after that, the tiles one step downwind of it for as long as she holds it overhead.
+- The storm's front moves evenly from the side that it comes from, and has reached every tile when its
+  crossing is over. Each beat of rain brings a tile from 991 to 1,000 drops.
+- A tile that got more rain never has a paler shade, and if any rain fell, the wettest has the darkest.
+- A tile is bone white just if none is drier and it missed at least half of the rain that the wettest
+  got. In between, paleness goes by the square root of the rain missed. A tile that missed 1% has a
+  shade of at least 25 out of 255, and one that missed less has at most 36.
+- If reading the program or doing its errands finds a mistake, no picture is printed or saved, and the
+  exit code is 1.
 
-Checked on every run: that the spells of shelter are in order, and are over by the evening's end.
+The compiler checks that drawing uses no clock, file or source of chance, so a program always makes the
+same picture.
 
 Only tested:
-- Working out the shelter from the grandmothers' journeys, which is compared with a beat-by-beat model.
-- That each mat is lifted exactly once.
-- Reading the language, the mats' shapes, the routes, and the explanations with their line numbers.
-- When the storm reaches a tile, how hard it rains there, and turning shades into colors and SVG.
-- That a program always makes the same picture.
+- Reading the language, the mats' shapes, and the wording of the explanations.
+- Which line is blamed for a mistake in reading or a mat that nobody fetches, and that each errand is
+  given the line that it's written on. A sample program is damaged a word at a time, and has to be
+  drawn or to blame exactly the line that's expected.
+- That each errand does what its words say, in its turn, and how routes are repeated, mirrored, turned,
+  grown and limited. That includes where a walk by the compass is aimed. Generated programs without routes are compared with a beat-by-beat model, in all
+  eight storms, with woven mats, slanting walks and impossible errands.
+- That the streaks run with the wind.
+- Handing the rainfall on to be shaded, turning shades into colors and SVG, and the timetable. All 256
+  colors are tested to be in order.
