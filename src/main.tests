@@ -53,6 +53,14 @@ test "trouble with files has its own exit codes" with scenarios {
   })
 }
 
+test "a program that comes from standard input isn't overwritten either" with scenarios {
+  with_tool(() => {
+    expect run_command("-o dot.yard", input: dot)
+      == CommandResult { exit_code: 2, stderr: "rain: --out names the program itself\n" }
+    expect read_file("dot.yard") == dot
+  })
+}
+
 test "whatever fails, the file holds the old picture or the new one" with scenarios {
   with_tool(() => check_all_or_nothing("dot.yard -o dot.svg"))
 }
