@@ -40,4 +40,5 @@
 - Only the first mistake is reported. The whole program is read before any errand is done, so a line
   that can't be read comes before an impossible errand above it. An impossible errand in a route names
   its own line, and then the call's.
-- `-o` refuses to overwrite the program that's named on the command line.
+- `-o` refuses to overwrite a file that holds the program, byte for byte, even if the program came
+  down a pipe. The exit code is 2.

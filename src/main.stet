@@ -41,10 +41,11 @@ fn report(exit: Exit, message: Str) -> u8 {
   io.report(exit.code, "rain: {system.unquoted_line(message)}")
 }
 
-fn is_out_the_program(options: Options) -> Bool {
-  options.file is some(file)
-    and options.out is some(out)
-    and io.is_same_file(file.path(), out.path())
+// This goes by what's in the file, since a program that came down a pipe has no name to compare.
+fn holds_program(out: Path?, source: [u8]) -> Bool {
+  path = out else return false
+  stat = io.stat(path) else return false
+  stat.kind == :file and stat.size == source.size and io.read(path) == source
 }
 
 fn main() -> u8 {
@@ -53,23 +54,25 @@ fn main() -> u8 {
   claim if draw failed or tell_times failed { result == 1 }
   claim never uses Console except [io.save_or_print, cli.read, cli.report]
   claim never uses Stdout except [io.save_or_print, cli.read, cli.report]
-  claim never uses files except [files.read, io.save_or_print, io.is_same_file]
+  claim never uses files except [files.read, io.save_or_print]
+
+  // Nothing is saved until the file is known not to hold the program.
+  claim before io.save_or_print(_, _) { holds_program returned false }
 
   options = cli.read<Options>("rain") catch e { return cli.report(e) }
   source = io.reader_or_stdin(options.file?.path()).read_all() catch e {
     return report(:bad_input, "{e}")
   }
 
-  would_overwrite = is_out_the_program(options) catch e { return report(:bad_output, "{e}") }
-  if would_overwrite { return report(:bad_input, "--out names the program itself") }
-
   output = (if options.timetable { tell_times(source) } else { draw(source) }) catch mistake {
     return report(:mistake, "line {mistake.line}: {mistake.explanation}")
   }
 
-  io.save_or_print(options.out?.path(), add => add(output)) catch e {
-    return report(:bad_output, "{e}")
-  }
+  out = options.out?.path()
+  would_overwrite = holds_program(out, source) catch e { return report(:bad_output, "{e}") }
+  if would_overwrite { return report(:bad_input, "--out names the program itself") }
+
+  io.save_or_print(out, add => add(output)) catch e { return report(:bad_output, "{e}") }
 
   0
 }
