@@ -36,6 +36,16 @@ test "a round mat" {
     """
 }
 
+test "a thin round mat has no breaks in it" {
+  expect sketch(spread(:round, :stretched(tile(1, 1), tile(9, 3), 1))) == """
+    xxx......
+    ..xx@xx..
+    ......xxx
+    .........
+    .........
+    """
+}
+
 test "a leaf comes to a point at each tip" {
   expect sketch(spread(:leaf, :stretched(tile(1, 3), tile(9, 3), 5))) == """
     ..xxxxx..
