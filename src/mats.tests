@@ -96,6 +96,24 @@ test "a stretched mat covers both of its tips, and its middle" (
   expect mat.tiles.has(from) and mat.tiles.has(to) and mat.tiles.has(mat.middle)
 }
 
+// Crescents are left out, since a crescent bows away from this line.
+test "a mat covers every tile within half a tile of the line between its tips" {
+  shape = each(Shape.square, Shape.round, Shape.leaf)
+  width: Side = each(1, 2, 3)
+  for east in -15..=15 {
+    for south in -15..=15 {
+      mat = spread(shape, :stretched(tile(0, 0), tile(east, south), width))
+        else panic("it covers nothing")
+      for column in min(east, 0)..=max(east, 0) {
+        for row in min(south, 0)..=max(south, 0) {
+          is_near = 4 * (column * south - row * east).pow(2) < east * east + south * south
+          if is_near { expect mat.tiles.has(tile(column, row)) }
+        }
+      }
+    }
+  }
+}
+
 test "a weave repeats outward from the mat's middle, and she lifts it by a strand" {
   ring = Weave { rows: [[true, true, true], [true, false, true], [true, true, true]] }
   expect sketch(spread(:square, :upright(tile(5, 3), 7, 5), ring)) == """
