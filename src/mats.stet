@@ -103,7 +103,8 @@ fn Frame.covers(self, shape: Shape, tile: Tile) -> Bool {
   swell = (@width - 1.0) * fullness
   match shape {
     :square => -@width / 2.0 < rightward <= @width / 2.0
-    :round => rightward.abs() <= @width / 2.0 * fullness.sqrt()
+    // It's never thinner than a tile, or a narrow one would break up toward its tips.
+    :round => rightward.abs() <= max(@width * fullness.sqrt(), 1.0) / 2.0
     :leaf => rightward.abs() <= (swell + 1.0) / 2.0
     :crescent => {
       // The hollow closes at the centers of the tip tiles, so that the crescent covers them.
