@@ -56,6 +56,23 @@ test "a leaf comes to a point at each tip" {
     """
 }
 
+test "a stretched mat with an even width is that wide, with its extra tile to the east or south" {
+  expect sketch(spread(:leaf, :stretched(tile(1, 1), tile(9, 1), 2))) == """
+    xxxx@xxxx
+    xxxxxxxxx
+    .........
+    .........
+    .........
+    """
+  expect sketch(spread(:square, :stretched(tile(1, 1), tile(1, 3), 2))) == """
+    xx.......
+    @x.......
+    xx.......
+    .........
+    .........
+    """
+}
+
 test "a crescent bows to the right of the line from tip to tip" {
   expect sketch(spread(:crescent, :stretched(tile(9, 5), tile(1, 5), 4))) == """
     .........
