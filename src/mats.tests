@@ -102,6 +102,28 @@ test "a square mat has exactly the size that it's given" (columns: Small, rows: 
   expect spread(:square, :upright(tile(20, 20), columns, rows))?.tiles.size == columns * rows
 }
 
+test "a mat along a row or a column has the length and the width that it's given" {
+  shape = each(Shape.square, Shape.round, Shape.leaf)
+  way = each(
+    ground.Direction.north, ground.Direction.east, ground.Direction.south, ground.Direction.west,
+  )
+  for length in 2..=14 {
+    for width in 1..=8 {
+      (from, to) = (tile(0, 0), tile(0, 0).plus(way.times(length - 1)))
+      mat = spread(shape, :stretched(from, to, width)) else panic("it covers nothing")
+      expect mat.tiles.has(from) and mat.tiles.has(to)
+      along = mat.tiles.map(it => it.column * way.eastward + it.row * way.southward)
+      expect along.min() == 0 and along.max() == length - 1
+
+      // With an even length, a curved mat's widest point is between tiles, so it may fall short.
+      across = mat.tiles.map(it => if way.eastward == 0 { it.column } else { it.row })
+      (first, last) = (-((width - 1) / 2), width / 2)
+      expect across.all(it => first <= it <= last)
+      if shape == :square or length % 2 == 1 { expect across.has(first) and across.has(last) }
+    }
+  }
+}
+
 test "a stretched mat covers both of its tips, and its middle" (
   shape: Shape,
   column: Small,
