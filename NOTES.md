@@ -33,7 +33,10 @@
 - She has reached a mat when she stands on one of its strands. Its middle is the strand nearest its
   center. She holds it by the tile where she lifted it, and it doesn't turn as she walks.
 - A mat has to be spread inside the yard, but may hang over the fence when it's carried.
-- A side with an even size has its extra tile to the east or the south of where the mat is spread.
+- A side with an even size has its extra tile to the east or the south of where the mat is spread. So
+  does an even width that's stretched along a row or a column, unless the mat is a crescent.
+- A mat covers the tiles whose centers are inside its shape, so a curved one can be a little narrower
+  than its size. A square, round or leaf mat always covers the line from tip to tip.
 - If two grandmothers lift one mat, the later in time is refused. In a tie, it's the later call.
 - It's impossible to wait until a beat that has passed.
 - Mirroring, turning and growing change walks by direction. Named tiles and mats stay where they are.

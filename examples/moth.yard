@@ -41,7 +41,7 @@ Spread the east-eye opposite the west-eye.
 Spread the east-tuft opposite the west-tuft.
 
 Spread the body, a leaf, 7 wide, from 48,43 to 48,67, woven like the ribs.
-Spread the head, a leaf, 8 wide, from 48,34 to 48,46.
+Spread the head, a leaf, 7 wide, from 48,34 to 48,46.
 Spread the halo, round, 15 by 15, at 48,9.
 Spread the moon, round, 9 by 9, at 48,9.
 

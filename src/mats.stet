@@ -69,7 +69,18 @@ fn Frame.of(shape: Shape, layout: Layout) -> Frame {
       south = F64(to.row - from.row)
       span = (east * east + south * south).sqrt()
       (spine_east, spine_south) = if from == to { (1.0, 0.0) } else { (east / span, south / span) }
-      Frame { x, y, spine_east, spine_south, length: span + 1.0, width: F64(width) }
+
+      // Along a row or a column, an even width needs the spine to run between two tiles. A crescent
+      // lies all to one side of its spine, so it doesn't.
+      aside = if width % 2 == 0 and shape != :crescent { 0.5 } else { 0.0 }
+      Frame {
+        x: if spine_east == 0.0 { x + aside } else { x },
+        y: if spine_south == 0.0 { y + aside } else { y },
+        spine_east,
+        spine_south,
+        length: span + 1.0,
+        width: F64(width),
+      }
     }
   }
 }
