@@ -93,6 +93,10 @@ test "to fetch a mat is to walk to it, lift it and come home" {
   expect acts("Ina, fetch the moon overhead!") == [:walk_to_mat(0), :lift(0), :come_home]
 }
 
+test "a call may end in a question mark" {
+  expect acts("Ina, please fetch the moon?") == acts("Ina, fetch the moon!")
+}
+
 test "a mistake in a call is explained" {
   (call, expected) = each(
     ("Oma, come home!", "No grandmother called Oma comes before this line."),
@@ -142,6 +146,10 @@ test "a weave can be a mat's pattern or its shape" {
       """
   )
   expect script.mats.map(mat => "{mat.tiles}") == ["[4,4, 5,4, 7,6]", "[3,6, 7,6]"]
+}
+
+test "a strand may be a capital" {
+  expect read(opening + "Weave the net:\n  X.x").weaves == [Weave { rows: [[true, false, true]] }]
 }
 
 test "a mistake in a weave is explained" {
