@@ -108,6 +108,20 @@ const sampler = """
   Ina, fetch the reed overhead, wait until beat 90, fetch the twin, and fetch the veil!
   """
 
+test "capitals don't change the picture" {
+  expect draw(each(sampler.upper_ascii(), sampler.lower_ascii())) == draw(sampler)
+}
+
+test "closing punctuation after any word doesn't change the picture" {
+  mark = each(".", ",", "!", "?", ":", ";", "...", "…", "?!", "…?")
+  marked = sampler.lines().map(line => {
+    if line.trim() == "x.x" { return "{line}" }  // A weave's row isn't a sentence.
+    line.split(' ').map(word => if word.is_empty() { "" } else { word + mark }).join(" ")
+  })
+
+  expect draw(marked.join("\n")) == draw(sampler)
+}
+
 // What becomes of the sampler when one of its words is replaced.
 type Fate = drawn | blames_that_line | blames_the_next_line | blames(Int)
 
