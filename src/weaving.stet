@@ -12,7 +12,7 @@ fn Script.read_weave(edit self, edit paragraph: Paragraph) {
     else fail paragraph.head.mistake("The {name} needs rows, on indented lines under this one.")
 
   for index, line in paragraph.body {
-    if not line.text.bytes.all(mark => mark is 'x' | '.') {
+    if not line.text.bytes.all(mark => mark is 'x' | 'X' | '.') {
       fail line.mistake(`A weave's row has only "x" for a strand and "." for a gap.`)
     }
 
@@ -25,7 +25,7 @@ fn Script.read_weave(edit self, edit paragraph: Paragraph) {
     }
   }
 
-  @weaves.push(Weave { rows: paragraph.body.map(line => line.text.bytes.map(mark => mark == 'x')) })
+  @weaves.push(Weave { rows: paragraph.body.map(line => line.text.bytes.map(mark => mark != '.')) })
 }
 
 // Spread the moon, round, 9 by 9, at 20,10, woven like the lozenge.

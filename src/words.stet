@@ -9,6 +9,8 @@ pub const max_number = 1_000_000
 // These only make a line read well, so they mean nothing wherever they stand.
 const courtesies = ["the", "a", "and", "then", "please"]
 
+const stops = [".", "!", "?", ":", ";", "…"]
+
 pub type Line {
   pub readonly number: Int,
   pub readonly text: Text,
@@ -66,7 +68,7 @@ fn split_words(text: Str) -> List<Text> {
 // A stop anywhere but at the end is kept, so that "2.5" and ".5" aren't read as whole numbers.
 fn without_stops(word: Str) -> Str {
   var end = word.size
-  while end > 0 and word[end - 1] is '.' | '!' | ':' | ';' { end -= 1 }
+  while stops.first_where(stop => word[..end].ends_with(stop)) is some(stop) { end -= stop.size }
   word[..end]
 }
 
