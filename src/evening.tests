@@ -53,6 +53,15 @@ test "an impossible errand is explained, with its line" {
   expect outcome(calls) == expected
 }
 
+const ring = "Weave the ring:\n  xxx\n  x.x\n  xxx\n"
+
+test "standing in a mat's gap, she isn't told that it was spread somewhere else" {
+  expect outcome(
+    ring + "Spread the hoop, shaped like the ring, at 6,7.\nIna, walk to 6,7, lift the hoop."
+  )
+    == "12: Ina can't lift the hoop, because she hasn't reached it. She's at 6,7, and its middle strand was laid at 6,6."
+}
+
 test "a mat goes to whoever reaches it first, and the other is told" {
   (calls, expected) = each(
     (
