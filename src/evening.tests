@@ -62,6 +62,23 @@ test "standing in a mat's gap, she isn't told that it was spread somewhere else"
     == "12: Ina can't lift the hoop, because she hasn't reached it. She's at 6,7, and its middle strand was laid at 6,6."
 }
 
+test "an unreached mat's explanation names the strand that she'd walk to, however it's spread" {
+  design = each(
+    "shaped like the ring, at 6,7",
+    "round, 5 by 5, at 6,5, woven like the ring",
+    "a crescent, 7 by 5, at 6,5",
+    "a crescent, 4 wide, from 3,2 to 10,5",
+    "a leaf, 2 wide, from 3,2 to 8,2",
+    "opposite the moon",
+  )
+  spread = ring + "Spread the hoop, {design}.\n"
+  plan = script.read(household + spread + "Ina, fetch the hoop, fetch the moon, fetch the star!")
+  over = pass(plan)
+  strand = over.journeys[0].stances[over.lifts[2].stance].tile
+  expect outcome(spread + "Ina, lift the hoop.")
+    .ends_with("She's at 1,5, and its middle strand was laid at {strand}.")
+}
+
 test "a mat goes to whoever reaches it first, and the other is told" {
   (calls, expected) = each(
     (
