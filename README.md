@@ -31,7 +31,7 @@ That's examples/first.yard. Beside it are a moth, a spiral and a sleeper.
 An impossible errand gets an explanation, exit code 1 and no picture. The code is 2 if the command
 line is wrong or the program can't be read, and 3 if the output can't be written.
 
-    rain: line 8: Ina can't lift the moon, because she hasn't reached it. She's at 3,5, and it was spread at 5,5.
+    rain: line 8: Ina can't lift the moon, because she hasn't reached it. She's at 3,5, and its middle strand was laid at 5,5.
 
 The examples take a moment. Time grows with a mat's area times the steps that it's carried overhead,
 so a mat of 1,000 by 1,000 takes about a minute for 24,000 steps.

@@ -259,7 +259,7 @@ fn explain(plan: Script, obstacle: Obstacle, her: Journey) -> Text {
     :fence(beyond) => "can't walk from {now.tile} to {beyond}, which is past the fence"
     :out_of_reach(mat) =>
       "can't lift the {plan.mat_names.name(mat)}, because she hasn't reached it. "
-        + "She's at {now.tile}, and it was spread at {plan.mats[mat].middle}"
+        + "She's at {now.tile}, and its middle strand was laid at {plan.mats[mat].middle}"
     :arms_full(held) => "can't lift a mat while she's carrying the {plan.mat_names.name(held)}"
     :empty_handed => "has no mat in her hands"
     :too_late(beat) => "can't wait until beat {beat}, because it's already beat {now.beat}"

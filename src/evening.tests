@@ -36,7 +36,7 @@ test "an impossible errand is explained, with its line" {
     ("Ina, walk 5 north.", "7: Ina can't walk from 1,5 to 1,0, which is past the fence."),
     (
       "Ina, walk 2 east.\nIna, lift the moon.",
-      "8: Ina can't lift the moon, because she hasn't reached it. She's at 3,5, and it was spread at 5,5.",
+      "8: Ina can't lift the moon, because she hasn't reached it. She's at 3,5, and its middle strand was laid at 5,5.",
     ),
     (
       "Ina, walk to the moon, lift it, and fetch the star.",
