@@ -1,0 +1,113 @@
+// A model of routes, written from README.md. It spells a route out as plain walks, by turning and
+// mirroring each step on its own, and a grandmother has to go the same way with either.
+import ./evening
+import ./script
+
+// A step in each direction, as tiles to the east and to the south. They go clockwise.
+table Way   | step: (Int, Int) {
+  north     | (0, -1)
+  northeast | (1, -1)
+  east      | (1, 0)
+  southeast | (1, 1)
+  south     | (0, 1)
+  southwest | (-1, 1)
+  west      | (-1, 0)
+  northwest | (-1, -1)
+}
+
+table Turn      | words: Str      | eighths: Int {
+  straight      | ""              | 0
+  turning_right | "turning right" | 2
+  turning_left  | "turning left"  | 6
+  veering_right | "veering right" | 1
+  veering_left  | "veering left"  | 7
+}
+
+type Few = Int where 1 <= it <= 3
+
+data Manner {
+  times: Few,
+  facing: Way,
+  turn: Turn,
+  is_growing: Bool,
+  is_mirrored: Bool,
+  is_upside_down: Bool,
+}
+
+data Leg { steps: Int, way: Way }
+data Walk { main: Leg, aside: Leg }
+
+fn Walk.words(self) -> Text {
+  "walk {@main.steps} {@main.way.name} by {@aside.steps} {@aside.way.name}"
+}
+
+fn Manner.words(self) -> Text {
+  var said = "{@times} times, facing {@facing.name}, {@turn.words}"
+  if @is_growing { said += ", growing" }
+  if @is_mirrored { said += ", mirrored" }
+  if @is_upside_down { said += ", upside down" }
+  said
+}
+
+// Returns the leg as it's walked in a repeat, of which the first is 1.
+fn Manner.change(self, leg: Leg, repeat: Int) -> Leg {
+  var step = leg.way.step
+  for _ in 0..Int(@facing) + @turn.eighths * (repeat - 1) {
+    step = ((step.0 - step.1).sign(), (step.0 + step.1).sign())
+  }
+
+  if @is_mirrored { step = (-step.0, step.1) }
+  if @is_upside_down { step = (step.0, -step.1) }
+  Leg {
+    steps: if @is_growing { leg.steps * repeat } else { leg.steps },
+    way: Way.all.first_where(way => way.step == step) else panic("it's still a step"),
+  }
+}
+
+fn Manner.spell_out(self, route: [Walk]) -> List<Walk> {
+  var walks = List<Walk>()
+  for repeat in 1..=@times {
+    for walk in route {
+      walks.push(Walk { main: @change(walk.main, repeat), aside: @change(walk.aside, repeat) })
+    }
+  }
+
+  walks
+}
+
+// Returns each tile that Ina comes to, and when.
+fn journey(routes: Str, errands: Str) -> List<Text> {
+  plan = script.read("""
+    The yard is 1000 by 1000.
+    The storm comes from the west.
+    Grandmother Ina comes out at 500,1, and takes 2 beats a step.
+    {routes}
+    Ina, walk to 500,500, {errands}.
+    """)
+  evening.pass(plan).journeys[0].stances.map(stance => "{stance.tile} at {stance.beat}")
+}
+
+test "routes inside routes, in any manner, go where their walks would if they were spelled out" (
+  legs: [(Few, Way, Few, Way); 4],
+  inner_manner: Manner,
+  outer_manner: Manner,
+) {
+  walks = legs.map(((steps, way, other_steps, other_way)) => Walk {
+    main: Leg { steps, way },
+    aside: Leg { steps: other_steps, way: other_way },
+  })
+
+  routes = """
+    Teach the inner:
+      {walks[0].words()}, and {walks[1].words()}.
+    Teach the outer:
+      {walks[2].words()}.
+      Follow the inner {inner_manner.words()}, and {walks[3].words()}.
+    """
+
+  var outer: List<Walk> = [walks[2]]
+  outer.append(inner_manner.spell_out(walks[..2]))
+  outer.push(walks[3])
+  spelled_out = outer_manner.spell_out(outer).map(walk => walk.words()).join(", ")
+  expect journey(routes, "follow the outer {outer_manner.words()}") == journey("", spelled_out)
+}
