@@ -160,7 +160,19 @@ fn Chores.perform(edit self, doing: Doing, act: Act, route_bearing: Bearing) {
   // An errand is refused just when it's impossible, or the evening has no more room.
   spec her_before = (old @journeys)[doing.grandmother]
   claim fails
-    == (not is_possible(act, route_bearing, her_before, old @lifts) or @effort > max_effort)
+    == (not is_possible(act, route_bearing, her_before, old @lifts) or @effort > 1_000_000)
+
+  // An errand uses up only its own share of that room.
+  claim if is_possible(act, route_bearing, her_before, old @lifts) {
+    @effort == old @effort + effort_of(act, route_bearing, her_before)
+  }
+
+  // A lift is noted under its own line, and the note isn't changed afterward.
+  claim if succeeds {
+    every mat, noted in @lifts {
+      if act == :lift(mat) { noted?.by == doing } else { noted == (old @lifts)[mat] }
+    }
+  }
 
   // The refusal names the errand's line, unless it turns out that a lift on another line was too
   // late.
@@ -216,6 +228,18 @@ spec fn is_possible(act: Act, route_bearing: Bearing, her: Journey, lifts: [Lift
     :wait(beats) => beats >= 0
     :wait_until(beat) => beat >= now.beat
     :come_home | :follow(_, _) => true
+  }
+}
+
+// A walk counts as its steps, and coming home as one more. Every errand counts as at least one.
+spec fn effort_of(act: Act, route_bearing: Bearing, her: Journey) -> Int {
+  here = her.now().tile
+  match act {
+    :walk(legs) => max(total(legs, route_bearing).steps(), 1)
+    :walk_to(tile) => max(here.offset_to(tile).steps(), 1)
+    :walk_to_mat(mat) => max(here.offset_to(her.mats[mat].middle).steps(), 1)
+    :come_home => here.offset_to(her.door).steps() + 1
+    else => 1
   }
 }
 

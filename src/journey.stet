@@ -89,6 +89,7 @@ pub fn Journey.walk(edit self, offset: Offset) {
     @now().beat == (old self).now().beat + offset.steps() * @pace
   }
 
+  claim if succeeds { @stances.size == (old @stances).size + offset.steps() }
   claim @continues(old self)
   claim every i in (old @stances).size..@stances.size { @stances[i].load == (old self).now().load }
 
