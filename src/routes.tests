@@ -75,23 +75,33 @@ fn Manner.spell_out(self, route: [Walk]) -> List<Walk> {
   walks
 }
 
+// Returns the tile that's furthest northwest from which the walks stay in the yard. They can cover
+// 504 tiles, so its middle won't do.
+fn start_for(walks: [Walk]) -> Text {
+  var east = 0, south = 0, column = 1, row = 1
+  for walk in walks {
+    east += walk.main.steps * walk.main.way.step.0 + walk.aside.steps * walk.aside.way.step.0
+    south += walk.main.steps * walk.main.way.step.1 + walk.aside.steps * walk.aside.way.step.1
+    column = max(column, 1 - east)
+    row = max(row, 1 - south)
+  }
+
+  "{column},{row}"
+}
+
 // Returns each tile that Ina comes to, and when.
-fn journey(routes: Str, errands: Str) -> List<Text> {
+fn journey(routes: Str, start: Str, errands: Str) -> List<Text> {
   plan = script.read("""
     The yard is 1000 by 1000.
     The storm comes from the west.
-    Grandmother Ina comes out at 500,1, and takes 2 beats a step.
+    Grandmother Ina comes out at 1,1, and takes 2 beats a step.
     {routes}
-    Ina, walk to 500,500, {errands}.
+    Ina, walk to {start}, {errands}.
     """)
   evening.pass(plan).journeys[0].stances.map(stance => "{stance.tile} at {stance.beat}")
 }
 
-test "routes inside routes, in any manner, go where their walks would if they were spelled out" (
-  legs: [(Few, Way, Few, Way); 4],
-  inner_manner: Manner,
-  outer_manner: Manner,
-) {
+fn check_routes(legs: [(Few, Way, Few, Way); 4], inner_manner: Manner, outer_manner: Manner) {
   walks = legs.map(((steps, way, other_steps, other_way)) => Walk {
     main: Leg { steps, way },
     aside: Leg { steps: other_steps, way: other_way },
@@ -108,6 +118,29 @@ test "routes inside routes, in any manner, go where their walks would if they we
   var outer: List<Walk> = [walks[2]]
   outer.append(inner_manner.spell_out(walks[..2]))
   outer.push(walks[3])
-  spelled_out = outer_manner.spell_out(outer).map(walk => walk.words()).join(", ")
-  expect journey(routes, "follow the outer {outer_manner.words()}") == journey("", spelled_out)
+  spelled_out = outer_manner.spell_out(outer)
+  start = start_for(spelled_out)
+  expect journey(routes, start, "follow the outer {outer_manner.words()}")
+    == journey("", start, spelled_out.map(walk => walk.words()).join(", "))
+}
+
+test "routes inside routes, in any manner, go where their walks would if they were spelled out" (
+  legs: [(Few, Way, Few, Way); 4],
+  inner_manner: Manner,
+  outer_manner: Manner,
+) {
+  check_routes(legs, inner_manner, outer_manner)
+}
+
+test "so does the longest of them" {
+  manner = Manner {
+    times: 3,
+    facing: :west,
+    turn: :straight,
+    is_growing: true,
+    is_mirrored: false,
+    is_upside_down: false,
+  }
+
+  check_routes([(3, :southeast, 3, :southeast); 4], manner, manner)
 }
