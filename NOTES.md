@@ -5,10 +5,19 @@
   under it, would be drawing without rain, so the program is refused, at the line that spread it.
 - SPEC.md gives no scale for the shades. The last grandmother still has to walk home after she lifts
   the last mat, so on a fixed scale nothing would be bone white. Each picture has its own scale.
-- SPEC.md gives no limits. So that a slip gets an explanation and doesn't exhaust memory, a yard has at
-  most 1,000 tiles a side, a number is at most a million, an evening has at most a million steps and
-  errands, and routes nest fewer than 200 deep. The walk home that nobody asked for isn't counted,
-  since it's never longer than the walk out.
+- SPEC.md says that the mat fetched last leaves a bone-white shape, and also that a shade always comes
+  from the rain. Where those disagree, the rain wins. So the last mat is gray if the storm crosses
+  slowly, if someone stays out long after it's lifted, or in part if it's carried off overhead. Should
+  the scale be pinned to the last mat instead? Drier ground would then look no paler than it.
+- SPEC.md gives no limits. So that a slip gets an explanation, a yard has at most 1,000 tiles a side, a
+  number is at most a million, an evening has at most a million steps and errands, and routes nest
+  fewer than 200 deep. The walk home that nobody asked for isn't counted, since it's never longer than
+  the walk out.
+- Should there be a limit on the mats too? Nothing bounds their total area, and each that fills the
+  largest yard takes about 16 MB. One of those carried overhead for a million steps would take most of
+  an hour, with no warning. A limit would refuse some programs that can be drawn today.
+- Should `1,000` be read as a thousand? A comma parts two numbers, as in the tile `1,100`, so today it's
+  refused.
 
 ## What must always hold
 1. A tile is wetted for exactly the beats that it lay uncovered under the storm. Nothing but rain
@@ -37,9 +46,13 @@
   does an even width that's stretched along a row or a column, unless the mat is a crescent.
 - A mat covers the tiles whose centers are inside its shape, so a curved one can be a little narrower
   than its size. A square, round or leaf mat always covers the line from tip to tip.
-- If two grandmothers lift one mat, the later in time is refused. In a tie, it's the later call.
+- If two grandmothers lift one mat, the later in time is refused. In a tie, it's the later call. If
+  more do, the explanation is about the first two that are written.
+- In `lift it`, `fetch it` and `walk to it`, "it" is the mat that the same line named last.
+- To walk to a mat is to walk to where its middle was spread, even if it has been lifted since.
 - It's impossible to wait until a beat that has passed.
 - Mirroring, turning and growing change walks by direction. Named tiles and mats stay where they are.
+  A route is turned first and mirrored afterward, so `facing east, mirrored` faces west.
 - Only the first mistake is reported. The whole program is read before any errand is done, so a line
   that can't be read comes before an impossible errand above it. An impossible errand in a route names
   its own line, and then the call's.

@@ -33,15 +33,15 @@ line is wrong or the program can't be read, and 3 if the output can't be written
 
     rain: line 8: Ina can't lift the moon, because she hasn't reached it. She's at 3,5, and its middle strand was laid at 5,5.
 
-The examples take a moment. Time grows with a mat's area times the steps that it's carried overhead,
-so a mat of 1,000 by 1,000 takes about a minute for 24,000 steps.
+The examples take a moment. Time grows with a mat's area times the steps and waits for which it's
+held overhead, so a mat of 1,000 by 1,000 takes about a minute for 24,000 of them.
 
 ## The language
 
 Each line is a sentence. Capitals, commas and closing punctuation don't matter, and nor do the words
 *the*, *a*, *and*, *then* and *please*. `#` begins a comment. A name is one word, and has to be
 introduced before it's used. Time is counted in beats. `10,12` is the tile in column 10 and row 12,
-and `1,1` is the northwest corner.
+and `1,1` is the northwest corner. A number has no comma in it, so a thousand is `1000`.
 
 ### The yard and the storm
 These two lines come first.
@@ -123,8 +123,9 @@ Proved:
 - Each mat is lifted exactly once. While she holds it, it isn't on the ground, and nobody else ever
   has it.
 - The evening ends as the last grandmother comes in, with everyone at her door and empty-handed.
-- A single errand is refused just when it's impossible, or the evening has run out of steps. The
-  refusal has that errand's line, or for a mat that's lifted twice, the line of the later lift.
+- A single errand is refused just when it's impossible, or takes the evening past its million steps and
+  errands. The refusal has that errand's line, or for a mat that's lifted twice, the line of the later
+  lift.
 - After the storm reaches a tile, the tile gets rain in exactly the beats in which no mat shelters it.
   A mat shelters the tiles under its strands until the beat at which she lifts it in her journey, and
   after that, the tiles one step downwind of it for as long as she holds it overhead.
@@ -142,12 +143,15 @@ same picture.
 
 Only tested:
 - Reading the language, the mats' shapes, and the wording of the explanations.
+- That a program with no mistake in it gets its picture, and that `-o` never overwrites the program.
 - Which line is blamed for a mistake in reading or a mat that nobody fetches, and that each errand is
   given the line that it's written on. A sample program is damaged a word at a time, and has to be
   drawn or to blame exactly the line that's expected.
 - That each errand does what its words say, in its turn, and how routes are repeated, mirrored, turned,
-  grown and limited. That includes where a walk by the compass is aimed. Generated programs without routes are compared with a beat-by-beat model, in all
-  eight storms, with woven mats, slanting walks and impossible errands.
+  grown and nested. That includes where a walk by the compass is aimed, and that a walk is straight.
+  Generated programs without routes are compared with a beat-by-beat model, in all eight storms, with
+  woven mats, slanting walks and impossible errands. Generated routes are compared with their walks,
+  spelled out.
 - That the streaks run with the wind.
 - Handing the rainfall on to be shaded, turning shades into colors and SVG, and the timetable. All 256
   colors are tested to be in order.
