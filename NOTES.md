@@ -1,35 +1,32 @@
 # Notes
 
 ## Open questions
-- SPEC.md doesn't say what a mat that nobody fetches should look like. Drawing it, or the ground
-  under it, would be drawing without rain, so the program is refused, at the line that spread it.
-- SPEC.md gives no scale for the shades. The last grandmother still has to walk home after she lifts
-  the last mat, so on a fixed scale nothing would be bone white. Each picture has its own scale.
-- SPEC.md says that the mat fetched last leaves a bone-white shape, and also that a shade always comes
-  from the rain. Where those disagree, the rain wins. So the last mat is gray if the storm crosses
-  slowly, if someone stays out long after it's lifted, or in part if it's carried off overhead. Should
-  the scale be pinned to the last mat instead? Drier ground would then look no paler than it.
-- SPEC.md gives no limits. So that a slip gets an explanation, a yard has at most 1,000 tiles a side, a
-  number is at most a million, an evening has at most a million steps and errands, and routes nest
-  fewer than 200 deep. The walk home that nobody asked for isn't counted, since it's never longer than
-  the walk out.
-- Should there be a limit on the mats too? Nothing bounds their total area, and each that fills the
-  largest yard takes about 16 MB. One of those carried overhead for a million steps would take most of
-  an hour, with no warning. A limit would refuse some programs that can be drawn today.
-- Should `1,000` be read as a thousand? A comma parts two numbers, as in the tile `1,100`, so today it's
-  refused.
+None.
 
 ## What must always hold
 1. A tile is wetted for exactly the beats that it lay uncovered under the storm. Nothing but rain
    draws.
 2. A tile that got more rain is never paler than one that got less.
 3. A grandmother walks every step, to a tile next to hers, at her own pace, inside the yard.
-4. She lifts only a mat that she's standing on, and no mat is lifted twice.
+4. Every mat, alone or in a stack, is lifted exactly once, by a woman who's standing on it.
 5. The picture shows the yard once every grandmother and every mat is indoors.
 6. An impossible errand gets a plain explanation that names its line, and no picture.
 7. The same program always makes the same picture.
+8. A company leaves exactly the picture that its women would leave if each had her own mat, errands
+   and waits written out.
+9. A program that was drawn before there were companies gives the same picture and timetable.
 
 ## Other rules
+- A mat that nobody fetches is refused, at the line that spread it. So is what's left of a stack, and
+  the explanation says how many mats that is.
+- Each picture has its own scale of shades.
+- The rain decides the last mat's shade. It's gray if the storm crosses slowly, if someone stays out
+  long after it's lifted, or in part if it's carried off overhead.
+- A yard has at most 1,000 tiles a side, a stack at most 1,000 mats, and a number is at most a million.
+  Routes nest fewer than 200 deep. Nothing limits the mats' total area.
+- An evening has at most a million steps and errands, and each woman of a company counts her own. The
+  walk home that nobody asked for isn't counted.
+- `1,000` isn't a number, since a comma parts two numbers, as in the tile `1,100`.
 - The rain stops when the last grandmother finishes her errands and is home. A wait counts as an
   errand, even at her door.
 - The driest tile is bone white if it missed at least half of the rain that the wettest got.
@@ -46,8 +43,19 @@
   does an even width that's stretched along a row or a column, unless the mat is a crescent.
 - A mat covers the tiles whose centers are inside its shape, so a curved one can be a little narrower
   than its size. A square, round or leaf mat always covers the line from tip to tip.
-- If two grandmothers lift one mat, the later in time is refused. In a tie, it's the later call. If
-  more do, the explanation is about the first two that are written.
+- Errands are checked as written, each for the whole company in order before the next. A `fetch` is
+  one errand, and a route's errands are taken one at a time, like a call's.
+- If a mat or a stack is lifted once too often, the latest lift in time is refused. In a tie, it's the
+  one that's checked later. Lifts that would be checked after the first one too many aren't looked at.
+- In one beat, the timetable lists the lifts in the order that the mats were spread, and one stack's in
+  the order that they're checked. The homecomings follow.
+- A mat or a route may share a company's name. A grandmother may not, whichever is named first.
+- `Gather` and `Grandmothers` can still be names. If a woman or a company has one of them, a line that
+  begins with it is a call when an errand's first word comes next.
+- In a route, the women who wait for each other, fan out or pair off are those of the call that led
+  there. So a company that can't fan out is only refused when it gets to that errand, and the
+  explanation names its first woman.
+- With `in pairs`, the last woman of an odd company goes as the first does.
 - In `lift it`, `fetch it` and `walk to it`, "it" is the mat that the same line named last.
 - To walk to a mat is to walk to where its middle was spread, even if it has been lifted since.
 - It's impossible to wait until a beat that has passed.
