@@ -71,6 +71,12 @@ stretch `from` one tip `to` the other. A crescent bows to the right of that line
 a mat from west to east, across the yard. In a weave, `x` is a strand and `.` lets the rain through.
 Mats may overlap, and every mat has to be fetched.
 
+    Spread the petals, round, 5 by 5, at 30,30, stacked 4 high.
+
+Any spreading may end with `stacked`, and a height from 1 to 1000. That's so many identical mats under
+one name. Each lift takes one, and the ground beneath stays dry until the last is lifted. A mat that's
+spread `opposite` a stack is as high, unless it gives its own height.
+
 ### Grandmothers and routes
 
     Grandmother Ina comes out at 30,40, and takes 2 beats a step.

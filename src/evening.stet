@@ -14,10 +14,11 @@ pub data Doing { grandmother: Int, line: Int, call_line: Int }
 // `stance` is the first one in her journey at which she holds the mat.
 pub data Lift { by: Doing, stance: Int, beat: Int }
 
-// An evening that's over. There's a journey for each grandmother, and a lift for each mat.
+// An evening that's over. There's a journey for each grandmother, and a list of lifts for each mat
+// or stack, in the order that they were checked.
 pub type Evening {
   pub readonly journeys: List<Journey>,
-  pub readonly lifts: List<Lift>,
+  pub readonly lifts: List<List<Lift>>,
   pub readonly end: Int,
 }
   // Everyone is indoors, and has put her mat down.
@@ -29,17 +30,9 @@ pub type Evening {
   } else {
     any her in @journeys { her.now().beat == @end }
   }
-  // Each mat is lifted exactly once: when `lifts` says, and at no other point of anyone's journey.
-  claim every mat, lift in @lifts { took_place(lift, mat, @journeys) }
-  claim every grandmother, her in @journeys {
-    every i in 1..her.stances.size {
-      if her.lifted(i) is some(mat) {
-        0 <= mat < @lifts.size
-          and @lifts[mat].by.grandmother == grandmother
-          and @lifts[mat].stance == i
-      }
-    }
-  }
+  // Mats are lifted when `lifts` says, and at no other point of anyone's journey.
+  claim is_tallied(@journeys, @lifts)
+  claim every stack in @lifts { not stack.is_empty() }
 
 spec fn took_place(lift: Lift, mat: Int, journeys: [Journey]) -> Bool {
   her = journeys.get(lift.by.grandmother) else return false
@@ -48,24 +41,36 @@ spec fn took_place(lift: Lift, mat: Int, journeys: [Journey]) -> Bool {
 
 // An evening that's under way. Each grandmother keeps her own time, so the calls can be taken in
 // the order that they're written. She only affects the others by getting to a mat first.
-type Chores { plan: read Script, journeys: List<Journey>, lifts: List<Lift?>, effort: Int = 0 }
+type Chores { plan: read Script, journeys: List<Journey>, lifts: List<List<Lift>>, effort: Int = 0 }
   claim is_household(@journeys, @plan) and @lifts.size == @plan.mats.size
+  claim every mat, stack in @lifts { stack.size <= @plan.mats[mat].height }
 
-// The lifts that have been noted are just those in the journeys. That's true between errands, but
-// not after one is refused, so it isn't a claim on Chores.
-spec fn is_tallied(journeys: [Journey], lifts: [Lift?]) -> Bool {
-  (every mat, noted in lifts {
-    if noted is some(lift) { took_place(lift, mat, journeys) }
+// The lifts that have been noted are just those in the journeys, once each. That's true between
+// errands, but not after one is refused, so it isn't a claim on Chores.
+spec fn is_tallied(journeys: [Journey], lifts: [List<Lift>]) -> Bool {
+  (every mat, stack in lifts {
+    every lift in stack { took_place(lift, mat, journeys) }
   })
+    and (every stack in lifts { has_no_repeats(stack) })
     and every grandmother, her in journeys {
       every i in 1..her.stances.size {
         if her.lifted(i) is some(mat) {
-          lifts.get(mat) is some(some(lift))
-            and lift.by.grandmother == grandmother
-            and lift.stance == i
+          0 <= mat < lifts.size and is_noted(lifts[mat], grandmother, i)
         }
       }
     }
+}
+
+spec fn is_noted(stack: [Lift], grandmother: Int, stance: Int) -> Bool {
+  any lift in stack { lift.by.grandmother == grandmother and lift.stance == stance }
+}
+
+spec fn has_no_repeats(stack: [Lift]) -> Bool {
+  every i, lift in stack {
+    every j in 0..i {
+      stack[j].by.grandmother != lift.by.grandmother or stack[j].stance != lift.stance
+    }
+  }
 }
 
 // Each grandmother has a journey, with her own door and pace, in the script's yard.
@@ -83,16 +88,23 @@ pub fn pass(plan: Script) -> Evening {
     is_household(result.journeys, plan) and result.lifts.size == plan.mats.size
   }
 
+  // Each mat is lifted exactly once, so a stack is lifted as many times as it's high.
+  claim if succeeds {
+    every mat, stack in result.lifts { stack.size == plan.mats[mat].height }
+  }
+
   var chores = Chores {
     plan,
     journeys: plan.grandmothers.map(her => Journey(plan.yard, plan.mats, her.door, her.pace)),
-    lifts: List.filled(plan.mats.size, none),
+    lifts: List.filled(plan.mats.size, []),
   }
 
   for call in plan.calls { chores.answer(call) }
 
-  var lifts = List<Lift>()
-  for mat, lift in chores.lifts { lifts.push(lift else fail left_out(plan, mat)) }
+  lifts = chores.lifts
+  for mat, stack in lifts {
+    if stack.size < plan.mats[mat].height { fail left_out(plan, mat, stack.size) }
+  }
 
   var journeys = List<Journey>(), end = 0
   for done, her in chores.journeys {
@@ -106,8 +118,9 @@ pub fn pass(plan: Script) -> Evening {
   }
 
   // Walking home lifts nothing, so the tally still holds.
-  prove every mat, lift in lifts { took_place(lift, mat, chores.journeys) }
-  prove every mat, lift in lifts { took_place(lift, mat, journeys) } by {
+  prove every mat, stack in lifts {
+    every lift in stack { took_place(lift, mat, journeys) }
+  } by {
     lifts_are_kept(chores.journeys[lift.by.grandmother], journeys[lift.by.grandmother])
   }
 
@@ -119,11 +132,15 @@ proof fn lifts_are_kept(earlier: Journey, later: Journey) {
   claim every i in 0..later.stances.size { later.lifted(i) == earlier.lifted(i) }
 }
 
-fn left_out(plan: Script, mat: Int) -> Mistake {
+fn left_out(plan: Script, mat: Int, lifted: Int) -> Mistake {
   entry = plan.mat_names.entries[mat]
+  height = plan.mats[mat].height
+  left = height - lifted
+  what = if height == 1 { "the" } else { "{left.with_noun("mat", "mats")} of the" }
+  they_are = if left == 1 { "it's" } else { "they're" }
   Mistake {
     line: entry.line,
-    explanation: "Nobody fetches the {entry.name}, so it's left out in the rain.",
+    explanation: "Nobody fetches {what} {entry.name}, so {they_are} left out in the rain.",
   }
 }
 
@@ -169,8 +186,13 @@ fn Chores.perform(edit self, doing: Doing, act: Act, route_bearing: Bearing) {
 
   // A lift is noted under its own line, and the note isn't changed afterward.
   claim if succeeds {
-    every mat, noted in @lifts {
-      if act == :lift(mat) { noted?.by == doing } else { noted == (old @lifts)[mat] }
+    every mat, stack in @lifts {
+      was = (old @lifts)[mat]
+      if act == :lift(mat) {
+        stack.size == was.size + 1 and was.is_prefix_of(stack) and stack[was.size].by == doing
+      } else {
+        stack == was
+      }
     }
   }
 
@@ -180,9 +202,10 @@ fn Chores.perform(edit self, doing: Doing, act: Act, route_bearing: Bearing) {
     if @effort <= max_effort
         and act is :lift(mat)
         and can_lift(her_before, mat)
-        and (old @lifts)[mat] is some(other)
-        and her_before.now().beat < other.beat {
-      line == other.by.line
+        and (old @lifts)[mat].any(other => her_before.now().beat < other.beat) {
+      any i, other in (old @lifts)[mat] {
+        is_latest((old @lifts)[mat], i) and line == other.by.line
+      }
     } else {
       line == doing.line
     }
@@ -217,13 +240,13 @@ fn Chores.perform(edit self, doing: Doing, act: Act, route_bearing: Bearing) {
   if act is :lift(mat) { @note_lift(mat, Lift { by: doing, stance, beat }) }
 }
 
-spec fn is_possible(act: Act, route_bearing: Bearing, her: Journey, lifts: [Lift?]) -> Bool {
+spec fn is_possible(act: Act, route_bearing: Bearing, her: Journey, lifts: [List<Lift>]) -> Bool {
   now = her.now()
   match act {
     :walk(legs) => her.yard.has(now.tile.plus(total(legs, route_bearing)))
     :walk_to(tile) => her.yard.has(tile)
     :walk_to_mat(mat) => her.yard.has(her.mats[mat].middle)
-    :lift(mat) => can_lift(her, mat) and lifts[mat] is none
+    :lift(mat) => can_lift(her, mat) and lifts[mat].size < her.mats[mat].height
     :roll_up | :unroll => now.load is not none
     :wait(beats) => beats >= 0
     :wait_until(beat) => beat >= now.beat
@@ -252,20 +275,43 @@ fn total(legs: [Leg], route_bearing: Bearing) -> Offset {
   Offset { east: offsets.sum(it => it.east), south: offsets.sum(it => it.south) }
 }
 
-// Of two lifts of one mat, the impossible one is the later in time, whichever is written first.
+// Of one lift too many, the impossible one is the latest in time, whichever is written first.
 fn Chores.note_lift(edit self, mat: Int, lift: Lift) {
-  claim fails == ((old @lifts)[mat] is not none)
+  claim fails == ((old @lifts)[mat].size == @plan.mats[mat].height)
 
-  if @lifts[mat] is some(other) {
-    (first, second) = if lift.beat < other.beat { (lift, other) } else { (other, lift) }
+  (stack, height) = (@lifts[mat], @plan.mats[mat].height)
+  if stack.size == height {
+    var lifts = stack + [lift]
+    late = lifts.remove(latest(lifts))
+    last = lifts[latest(lifts)]
+    what = if height == 1 { "it" } else { "the last of the {height}" }
     fail @refusal(
-      second.by,
-      "can't lift the {@plan.mat_names.name(mat)} at beat {second.beat}, because "
-        + "{@name(first.by)} lifted it at beat {first.beat}, on line {first.by.line}",
+      late.by,
+      "can't lift the {@plan.mat_names.name(mat)} at beat {late.beat}, because "
+        + "{@name(last.by)} lifted {what} at beat {last.beat}, on line {last.by.line}",
     )
   }
 
-  @lifts[mat] = lift
+  @lifts[mat].push(lift)
+}
+
+// Returns the position of the latest lift in time. In a tie, it's the one that was checked later.
+pub fn latest(lifts: [Lift]) -> Int {
+  require not lifts.is_empty()
+  claim is_latest(lifts, result)
+
+  var found = 0
+  for i, lift in lifts {
+    if lift.beat >= lifts[found].beat { found = i }
+  }
+
+  found
+}
+
+spec fn is_latest(lifts: [Lift], at: Int) -> Bool {
+  0 <= at < lifts.size and every i, other in lifts {
+    other.beat < lifts[at].beat or (other.beat == lifts[at].beat and i <= at)
+  }
 }
 
 fn Chores.name(self, doing: Doing) -> Str { @plan.grandmother_names.name(doing.grandmother) }

@@ -12,7 +12,7 @@ const household = """
 fn outcome(calls: Str) -> Text {
   plan = script.read(household + calls)
   over = pass(plan) catch mistake { return "{mistake.line}: {mistake.explanation}" }
-  "lifts at {over.lifts.map(lift => lift.beat)}, over at {over.end}"
+  "lifts at {over.lifts.flat_map(stack => stack.map(lift => lift.beat))}, over at {over.end}"
 }
 
 test "grandmothers work at the same time, each at her own pace" {
@@ -74,7 +74,7 @@ test "an unreached mat's explanation names the strand that she'd walk to, howeve
   spread = ring + "Spread the hoop, {design}.\n"
   plan = script.read(household + spread + "Ina, fetch the hoop, fetch the moon, fetch the star!")
   over = pass(plan)
-  strand = over.journeys[0].stances[over.lifts[2].stance].tile
+  strand = over.journeys[0].stances[over.lifts[2][0].stance].tile
   expect outcome(spread + "Ina, lift the hoop.")
     .ends_with("She's at 1,5, and its middle strand was laid at {strand}.")
 }
@@ -218,5 +218,46 @@ test "each mat is lifted once, when the evening says, or else a line is named" {
   }
 
   expect seen.sorted()
-    == List.filled_by(2, mat => (mat, over.lifts[mat].by.grandmother, over.lifts[mat].beat))
+    == List.filled_by(2, mat => (mat, over.lifts[mat][0].by.grandmother, over.lifts[mat][0].beat))
+}
+
+// After this, a test's own calls begin on line 10. The leaves are 2 steps from Ina, and 9 from Oma.
+fn with_leaves(height: Int, calls: Str) -> Text {
+  outcome("Spread the leaves, square, 1 by 1, at 3,5, stacked {height} high.\n\n\n{calls}")
+}
+
+const tidy_up = "\nIna, fetch the moon, and fetch the star!"
+
+test "each lift takes one mat from a stack" {
+  expect with_leaves(3, "Oma, fetch the leaves!\nIna, fetch the leaves, and fetch it!" + tidy_up)
+    == "lifts at [12, 24, 27, 2, 6], over at 54"
+}
+
+test "mats that are left in a stack are counted, at the line that spread them" {
+  (height, calls, expected) = each(
+    (1, "", "the leaves, so it's"),
+    (2, "Oma, fetch the leaves!", "1 mat of the leaves, so it's"),
+    (5, "Oma, fetch the leaves!", "4 mats of the leaves, so they're"),
+    (3, "", "3 mats of the leaves, so they're"),
+  )
+  expect with_leaves(height, calls + tidy_up)
+    == "7: Nobody fetches {expected} left out in the rain."
+}
+
+test "of one lift too many, the latest in time is refused, or in a tie the later call" {
+  (calls, expected) = each(
+    (
+      "Ina, fetch the leaves!\nIna, fetch the leaves!\nOma, fetch the leaves!",
+      "12: Oma can't lift the leaves at beat 27, because Ina lifted the last of the 2 at beat 6, on line 11.",
+    ),
+    (
+      "Ina, fetch the leaves!\nOma, fetch the leaves!\nIna, fetch the leaves!",
+      "11: Oma can't lift the leaves at beat 27, because Ina lifted the last of the 2 at beat 6, on line 12.",
+    ),
+    (
+      "Oma, fetch the leaves!\nIna, fetch the leaves!\nIna, wait 21 beats, fetch the leaves!",
+      "12: Ina can't lift the leaves at beat 27, because Oma lifted the last of the 2 at beat 27, on line 10.",
+    ),
+  )
+  expect with_leaves(2, calls) == expected
 }

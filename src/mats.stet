@@ -1,8 +1,13 @@
 // Which tiles a mat covers.
 import ./ground { Side, Tile, Yard }
 
-// `middle` is where a grandmother goes to lift the mat.
-pub data Mat { tiles: List<Tile>, middle: Tile }
+pub const max_height = 1000
+
+pub type Height = Int where 1 <= it <= max_height
+
+// `middle` is where a grandmother goes to lift the mat. A stack is one Mat, since its mats are all
+// alike, and `height` says how many there are.
+pub data Mat { tiles: List<Tile>, middle: Tile, height: Height = 1 }
 
 pub type Shape = square | round | leaf | crescent
 
@@ -40,7 +45,11 @@ pub fn spread(shape: Shape, layout: Layout, weave: Weave = solid) -> Mat? {
 
 // Reflects the mat from west to east, across the middle of the yard.
 pub fn Mat.mirrored(self, yard: Yard) -> Mat {
-  Mat { tiles: @tiles.map(tile => yard.mirror(tile)), middle: yard.mirror(@middle) }
+  Mat {
+    tiles: @tiles.map(tile => yard.mirror(tile)),
+    middle: yard.mirror(@middle),
+    height: @height,
+  }
 }
 
 // A side with an even size has its extra tile to the east or the south of `at`.

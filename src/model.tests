@@ -1,5 +1,6 @@
 // A slow model of a whole evening, written from README.md. It makes up programs with any yard and
-// storm, woven mats and slanting walks, and shares no code with the program but the streaks.
+// storm, stacks of woven mats and slanting walks, and shares no code with the program but the
+// streaks.
 import ./evening
 import ./ground { Tile }
 import ./script
@@ -30,6 +31,7 @@ data Setting {
   from: Pick,
   crossing: Pick,
   mats: [(Pick, Pick, [Bool; 9]); 3],
+  heights: [Few; 3],
   grandmothers: [(Pick, Few); 3],
 }
 
@@ -45,7 +47,8 @@ type Errand =
   | wait_until(Pick)
   | come_home
 
-data Rug { strands: List<Spot>, middle: Spot, lifted: (Int, Int)? = none }  // a beat and a line
+// Each lift is a beat and a line.
+data Rug { strands: List<Spot>, middle: Spot, height: Int, lifts: List<(Int, Int)> = [] }
 
 // `shadows` has the tiles that her mat sheltered in each beat so far, so its size is her time.
 data Walker {
@@ -102,14 +105,16 @@ fn Model.spread(edit self, center: Spot, pattern: [Bool]) {
   if strands.is_empty() { strands.push(center) }
   middle = strands.min_by(((x, y)) => (x - center.0).pow(2) + (y - center.1).pow(2))
     else panic("it has a strand")
-  @rugs.push(Rug { strands, middle })
+  height = @setting.heights[@rugs.size]
+  @rugs.push(Rug { strands, middle, height })
 
   @lines.push("Weave w{@rugs.size}:")
   for row in square.chunks(3) {
     @lines.push("  " + row.map(it => if strands.has(it) { "x" } else { "." }).join(""))
   }
 
-  @lines.push("Spread m{@rugs.size}, shaped like w{@rugs.size}, at {center.0},{center.1}.")
+  stacked = if height == 1 { "" } else { ", stacked {height} high" }
+  @lines.push("Spread m{@rugs.size}, shaped like w{@rugs.size}, at {center.0},{center.1}{stacked}.")
 }
 
 // Adds a call to the program, and then lives through it.
@@ -199,11 +204,10 @@ fn rounded(top: Int, bottom: Int) -> Int {
 fn Model.lift(edit self, who: Int, mat: Int) {
   (at, now) = (@walkers[who].at, @walkers[who].shadows.size)
   @insist(@walkers[who].held.is_empty() and @rugs[mat - 1].strands.has(at))
-  if @rugs[mat - 1].lifted is some((beat, line)) {
-    fail Impossible { line: if now < beat { line } else { @lines.size } }
-  }
+  edit rug = @rugs[mat - 1]
+  rug.lifts.push((now, @lines.size))
+  if rug.lifts.size > rug.height { fail Impossible { line: rug.lifts.sorted()[rug.height].1 } }
 
-  @rugs[mat - 1].lifted = (now, @lines.size)
   @walkers[who].held = @rugs[mat - 1].strands.map(((x, y)) => (x - at.0, y - at.1))
   @walkers[who].is_overhead = true
 }
@@ -223,7 +227,7 @@ fn Model.wet_beats(self, spot: Spot) -> Int {
   var wet = 0
   for beat in arrival..(@walkers.map(her => her.shadows.size).max() else 0) {
     is_covered = @rugs.any(
-      rug => rug.strands.has(spot) and rug.lifted is some((lift, _)) and beat < lift
+      rug => rug.strands.has(spot) and rug.lifts.count(((lift, _)) => lift <= beat) < rug.height
     ) or @walkers.any(her => her.shadows.get(beat)?.has(spot) == true)
     if not is_covered { wet += 1 }
   }
@@ -252,7 +256,7 @@ fn check_evening(setting: Setting, calls: [(Few, Errand)]) {
   var model = Model(setting)
   for (who, errand) in calls { model.try_call(who - 1, errand) }
   for mat in 1..=3 {
-    if model.rugs[mat - 1].lifted is none {
+    for _ in model.rugs[mat - 1].lifts.size..setting.heights[mat - 1] {
       expect blamed_line(model) == 2 + 5 * mat  // That's where it was spread.
       model.call(mat - 1, :come_home)
       model.call(mat - 1, :fetch(mat, true))
@@ -262,8 +266,8 @@ fn check_evening(setting: Setting, calls: [(Few, Errand)]) {
   plan = script.read(model.lines.join("\n"))
   over = evening.pass(plan)
   for who in 0..3 { model.come_home(who) }
-  expect over.lifts.map(lift => (lift.beat, lift.by.line))
-    == model.rugs.filter_map(rug => rug.lifted)
+  expect over.lifts.map(stack => stack.map(lift => (lift.beat, lift.by.line)))
+    == model.rugs.map(rug => rug.lifts)
   expect shelters.rainfall(plan, over).flat_map(row => copy row)
     == model.spots().map(((column, row)) => {
       model.wet_beats((column, row)) * plan.storm.drops(Tile { column, row })
@@ -289,6 +293,7 @@ test "woven mats that cross on slanting paths get the model's rain, in every sto
       (2, 2, [x, o, x, o, x, o, o, o, x]),
       (5, 4, [o, x, o, x, o, x, o, x, x]),
     ],
+    heights: each([1, 1, 1], [2, 3, 1]),
     grandmothers: [(0, 1), (21, 2), (6, 3)],
   }
 

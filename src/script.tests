@@ -69,6 +69,34 @@ test "a mistake in laying out the yard is explained" {
   expect complaint(opening + source) == expected
 }
 
+test "any spreading may be stacked, and one opposite is as high unless it says" {
+  script = read(
+    opening + """
+      Weave the net:
+        x.x
+      Spread m1, round, 3 by 3, at 5,5.
+      Spread m2, round, 3 by 3, at 5,5, woven like the net, stacked 1000 high.
+      Spread m3, a leaf, 1 wide, from 1,1 to 4,1, stacked 3 high.
+      Spread m4, shaped like the net, at 5,5, stacked 4 high.
+      Spread m5 opposite m4.
+      Spread m6 opposite m4, stacked 1 high.
+      Spread m7 opposite m1, stacked 7 high.
+      """
+  )
+  expect script.mats.map(mat => mat.height) == [1, 1000, 3, 4, 4, 1, 7]
+}
+
+test "a mistake in a stack is explained" {
+  (ending, expected) = each(
+    ("stacked 0 high", `a height from 1 to 1000, but found "0"`),
+    ("stacked 1001 high", `a height from 1 to 1000, but found "1001"`),
+    ("stacked 2", `"high", but the line ended`),
+    ("stacked 2 high, stacked 3 high", `the end of the line, but found "stacked"`),
+  )
+  expect complaint(opening + "Spread the dot, square, 1 by 1, at 1,1, {ending}.")
+    == "3: I expected {expected}."
+}
+
 const household = opening + """
   Spread the moon, round, 3 by 3, at 5,5.
   Grandmother Ina comes out at 1,5, and takes 1 beat a step.

@@ -67,12 +67,10 @@ spec fn is_sheltered(plan: Script, journeys: [Journey], x: Int, y: Int, beat: In
     }
 }
 
-// A mat lies where it was spread from beat 0 until somebody lifts it.
+// A mat lies where it was spread from beat 0 until it's lifted, and a stack until its last mat is.
 spec fn lies_out(journeys: [Journey], mat: Int, beat: Int) -> Bool {
-  beat >= 0 and every her in journeys {
-    every i in 1..her.stances.size {
-      if her.lifted(i) == mat { beat < her.stances[i].beat }
-    }
+  beat >= 0 and any her in journeys {
+    any i in 1..her.stances.size { her.lifted(i) == mat and beat < her.stances[i].beat }
   }
 }
 
@@ -99,18 +97,25 @@ spec fn has_strand(mat: Mat, column: Int, row: Int) -> Bool {
   any tile in mat.tiles { tile.column == column and tile.row == row }
 }
 
-// No mat is in two places. While she holds one, it isn't on the ground, and nobody else ever has
+// No mat is in two places. One that she holds, she took by a lift of her own, and each lift has a
+// mat to itself. So if it wasn't stacked, it's no longer on the ground, and nobody else ever has
 // it.
 pub proof fn a_mat_is_in_one_place(over: Evening, grandmother: Int, i: Int, mat: Int) {
   require 0 <= grandmother < over.journeys.size
   require 0 <= i < over.journeys[grandmother].stances.size
   require over.journeys[grandmother].stances[i].load?.mat == mat
-  claim 0 <= mat < over.lifts.size and over.lifts[mat].by.grandmother == grandmother
-  claim every beat in over.journeys[grandmother].stances[i].beat..over.end {
-    not lies_out(over.journeys, mat, beat)
+
+  spec now = over.journeys[grandmother].stances[i].beat
+  claim 0 <= mat < over.lifts.size and has_taken(over.lifts[mat], grandmother, now)
+  claim if over.lifts[mat].size == 1 {
+    every beat in now..over.end { not lies_out(over.journeys, mat, beat) }
   }
 
   was_lifted(over, grandmother, i, mat)
+}
+
+spec fn has_taken(stack: [Lift], grandmother: Int, beat: Int) -> Bool {
+  any lift in stack { lift.by.grandmother == grandmother and lift.beat <= beat }
 }
 
 fn downpour(plan: Script, over: Evening) -> Downpour {
@@ -148,14 +153,15 @@ fn downpour(plan: Script, over: Evening) -> Downpour {
   Downpour { yard: plan.yard, storm: plan.storm, mats: plan.mats, shelters, end: over.end }
 }
 
-fn on_the_ground(lifts: [Lift]) -> List<Shelter> {
+fn on_the_ground(lifts: [List<Lift>]) -> List<Shelter> {
+  proved require every stack in lifts { not stack.is_empty() }
   claim are_lying(result, lifts)
 
   List.filled_by(lifts.size, mat => Shelter {
     mat,
     shift: Offset { east: 0, south: 0 },
     from: 0,
-    to: lifts[mat].beat,
+    to: lifts[mat][evening.latest(lifts[mat])].beat,
   })
 }
 

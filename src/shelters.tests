@@ -22,6 +22,16 @@ test "a mat that's carried overhead trails a path, one tile downwind" {
     == [[12, 12, 12, 6, 12], [12, 10, 10, 10, 12]]
 }
 
+test "the ground under a stack stays dry until the last is lifted, whichever call is written last" {
+  expect wet_beats(
+    lane.replace("at 4,1", "at 4,1, stacked 2 high") + """
+      Grandmother Oda comes out at 5,1, and takes 1 beat a step.
+      Ina, fetch the dot!
+      Oda, fetch the dot overhead!
+      """
+  ) == [[12, 12, 12, 6, 12], [12, 12, 12, 11, 12]]
+}
+
 // The model below lives through an evening a beat at a time. It has a yard of 5 by 4, with a storm
 // from the west that takes one beat to cross each column. Each of its two grandmothers has a mat.
 data Walker { door: (Int, Int), pace: Int, mat: List<(Int, Int)> }

@@ -5,9 +5,11 @@ import ./script { Script }
 // Lists the lifts and the homecomings, in order of time.
 pub fn text(plan: Script, over: Evening) -> Text {
   var events = List<(Int, Text)>()
-  for mat, lift in over.lifts {
-    name = plan.grandmother_names.name(lift.by.grandmother)
-    events.push((lift.beat, "{name} lifts the {plan.mat_names.name(mat)} (line {lift.by.line})"))
+  for mat, stack in over.lifts {
+    for lift in stack {
+      name = plan.grandmother_names.name(lift.by.grandmother)
+      events.push((lift.beat, "{name} lifts the {plan.mat_names.name(mat)} (line {lift.by.line})"))
+    }
   }
 
   for grandmother, her in over.journeys {

@@ -30,11 +30,11 @@ fn Script.read_weave(edit self, edit paragraph: Paragraph) {
 
 // Spread the moon, round, 9 by 9, at 20,10, woven like the lozenge.
 // Spread the left-wing, a leaf, 7 wide, from 19,15 to 3,4.
-// Spread the eye, shaped like the lozenge, at 8,9.
+// Spread the eyes, shaped like the lozenge, at 8,9, stacked 4 high.
 // Spread the right-wing opposite the left-wing.
 fn Script.read_mat(edit self, edit line: Line) {
   name = @mat_names.introduce(edit line)
-  mat = if line.eat("opposite") {
+  var mat = if line.eat("opposite") {
     twin = @mats.get(@mat_names.look_up(edit line))
       else fail line.mistake("The {name} can't lie opposite itself.")
     twin.mirrored(@yard)
@@ -45,6 +45,11 @@ fn Script.read_mat(edit self, edit line: Line) {
 
   if mat.tiles.first_where(tile => not @yard.has(tile)) is some(outside) {
     fail line.mistake("The {name} doesn't fit in the yard. It would reach {outside}.")
+  }
+
+  if line.eat("stacked") {
+    mat.height = line.read_number("a height", mats.max_height)
+    line.demand("high")
   }
 
   @mats.push(mat)

@@ -1,14 +1,15 @@
 // Why the list of shelters covers just what the mats did.
 part of shelters
 
-// There's a shelter for each mat, where it was spread, until its lift.
-spec fn are_lying(shelters: [Shelter], lifts: [Lift]) -> Bool {
+// There's a shelter for each mat, where it was spread, until its last lift.
+spec fn are_lying(shelters: [Shelter], lifts: [List<Lift>]) -> Bool {
   shelters.size == lifts.size and every mat, shelter in shelters {
     shelter.mat == mat
       and shelter.shift.east == 0
       and shelter.shift.south == 0
       and shelter.from == 0
-      and shelter.to == lifts[mat].beat
+      and (every lift in lifts[mat] { lift.beat <= shelter.to })
+      and any lift in lifts[mat] { lift.beat == shelter.to }
   }
 }
 
@@ -66,9 +67,9 @@ proof fn lying_is_right(plan: Script, over: Evening, lying: [Shelter], x: Int, y
     lies_out(over.journeys, mat, beat) and has_strand(plan.mats[mat], x + 1, y + 1)
   }
 
-  // A mat has just one lift, so it lies out until the beat that the evening recorded.
-  prove every mat, lift in over.lifts {
-    lies_out(over.journeys, mat, beat) == (0 <= beat < lift.beat)
+  // The evening recorded every lift, so a mat lies out until the last that it recorded.
+  prove every mat, shelter in lying {
+    lies_out(over.journeys, mat, beat) == (0 <= beat < shelter.to)
   }
 }
 
@@ -91,8 +92,8 @@ proof fn was_lifted(over: Evening, grandmother: Int, i: Int, mat: Int) {
   require 0 <= grandmother < over.journeys.size
   require 0 <= i < over.journeys[grandmother].stances.size
   require over.journeys[grandmother].stances[i].load?.mat == mat
-  claim 0 <= mat < over.lifts.size and over.lifts[mat].by.grandmother == grandmother
-  claim over.lifts[mat].beat <= over.journeys[grandmother].stances[i].beat
+  claim 0 <= mat < over.lifts.size
+  claim has_taken(over.lifts[mat], grandmother, over.journeys[grandmother].stances[i].beat)
   decreases i
 
   her = over.journeys[grandmother]
