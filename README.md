@@ -115,6 +115,12 @@ A route can hold any errands. After `follow` and its name, add any of these:
 | `turning left`, `veering right` | Each repeat is turned a further quarter, or eighth, of a circle |
 | `growing` | The second repeat's walks are twice as long, the third's three times, and so on |
 
+### Companies
+
+    Grandmothers Ina, Oda, Tove and Edda come out at 30,60, and take 1 beat a step.
+
+`Grandmothers` introduces two or more who share a door and a pace.
+
 ## What's proved, and what's tested
 
 The proofs start from a program that has been read, and stop at the tiles' shades. They're about

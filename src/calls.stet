@@ -37,6 +37,15 @@ pub fn Manner.bearing(self, round: Int) -> Bearing {
 
 const any_errand = "an errand (fetch, walk, follow, lift, roll it up, unroll it, wait or come home)"
 
+// The words that an errand can begin with.
+const verbs = ["fetch", "walk", "follow", "lift", "roll", "unroll", "wait", "come"]
+
+// Some words that begin a sentence can also be names, since older programs may have used them so.
+// If someone is called `name`, an errand after it makes the line a call.
+fn Script.is_calling(self, name: Str, line: Line) -> Bool {
+  @grandmother_names.find(name) is not none and verbs.any(verb => line.is_at(verb, 1))
+}
+
 // Ina, walk to the moon, lift it, and come home!
 fn Script.read_call(edit self, edit line: Line) {
   grandmother = @grandmother_names.look_up(edit line)

@@ -31,8 +31,10 @@ pub fn Names.introduce(edit self, edit line: Line) -> Text {
 // Reads a name that's been introduced, and returns its number.
 pub fn Names.look_up(self, edit line: Line) -> Int {
   name = line.read_name("the name of a {@kind}")
-  @indexes.get(words.key(name))
-    else fail line.mistake("No {@kind} called {name} comes before this line.")
+  @find(name) else fail line.mistake("No {@kind} called {name} comes before this line.")
 }
+
+// Returns the number of the thing that has this name, if there is one.
+pub fn Names.find(self, name: Str) -> Int? { @indexes.get(words.key(name)) }
 
 pub fn Names.name(self, index: Int) -> Str { @entries[index].name }

@@ -72,6 +72,8 @@ fn Script.read_sentence(edit self, edit line: Line) {
     @read_mat(edit line)
   } else if line.eat("grandmother") {
     @read_grandmother(edit line)
+  } else if not @is_calling("grandmothers", line) and line.eat("grandmothers") {
+    @read_grandmothers(edit line)
   } else if line.eat("yard") or line.eat("storm") {
     fail line.mistake("There's only one yard and one storm, and they come first.")
   } else {
@@ -105,15 +107,38 @@ fn read_storm(edit line: Line) -> Storm {
 fn Script.read_grandmother(edit self, edit line: Line) {
   name = @grandmother_names.introduce(edit line)
   line.demand("comes out at")
-  door = read_tile(edit line, @yard)
-  if not @yard.is_on_edge(door) {
+  @grandmothers.push(read_door_and_pace(edit line, @yard, name, "takes"))
+}
+
+// Grandmothers Ina and Oda come out at 20,30, and take 2 beats a step.
+fn Script.read_grandmothers(edit self, edit line: Line) {
+  var introduced = List<Text>()
+  while not line.eat("come out at") {
+    if line.is_done() or line.is_at_number() or line.is_at("comes out at") {
+      fail line.lacks(`"come out at"`)
+    }
+
+    introduced.push(@grandmother_names.introduce(edit line))
+  }
+
+  if introduced.size < 2 {
+    fail line.mistake(`"Grandmothers" needs two or more names. For one, say "Grandmother".`)
+  }
+
+  each_one = read_door_and_pace(edit line, @yard, introduced[0], "take")
+  @grandmothers.grow_by(introduced.size, each_one)
+}
+
+fn read_door_and_pace(edit line: Line, yard: Yard, name: Str, verb: Str) -> Grandmother {
+  door = read_tile(edit line, yard)
+  if not yard.is_on_edge(door) {
     fail line.mistake("{name}'s door has to be on the edge of the yard, and {door} isn't.")
   }
 
-  line.demand("takes")
+  line.demand(verb)
   pace = read_beats(edit line)
   line.demand("step")
-  @grandmothers.push(Grandmother { door, pace })
+  Grandmother { door, pace }
 }
 
 fn read_side(edit line: Line) -> Side { line.read_number("a size", ground.max_side) }

@@ -194,3 +194,53 @@ test "a mistake in a weave is explained" {
   )
   expect complaint(opening + source) == expected
 }
+
+test "several grandmothers can share a door and a pace" {
+  script =
+    read(household + "Grandmothers Oda, Come and Tove come out at 4,1, and take 2 beats a step.")
+  expect script.grandmother_names.entries.map(it => it.name) == ["Ina", "Oda", "Come", "Tove"]
+  expect script.grandmothers[1..] == [Grandmother { door: tile(4, 1), pace: 2 }; 3]
+}
+
+test "a mistake in introducing several grandmothers is explained" {
+  (source, expected) = each(
+    ("Oda come out at 1,1", `"Grandmothers" needs two or more names. For one, say "Grandmother".`),
+    ("Oda and oda come out at 1,1", "There's already a grandmother called oda, on line 5."),
+    ("Oda and Ina come out at 1,1", "There's already a grandmother called Ina, on line 4."),
+    ("Oda and Tove", `I expected "come out at", but the line ended.`),
+    ("Oda and Tove comes out at 1,1", `I expected "come out at", but found "comes".`),
+    ("Oda and Tove come out 1,1", `I expected "come out at", but found "1".`),
+    (
+      "Oda and Tove come out at 2,2",
+      "Oda's door has to be on the edge of the yard, and 2,2 isn't.",
+    ),
+    ("Oda and Tove come out at 1,1, and takes", `I expected "take", but found "takes".`),
+  )
+  expect complaint(household + "Grandmothers {source}") == "5: {expected}"
+}
+
+// There's one of these for each word that an errand can begin with.
+const sample_errands = [
+  "fetch the moon",
+  "walk 1 east",
+  "follow the hop",
+  "lift the moon",
+  "roll it up",
+  "unroll it",
+  "wait 1 beat",
+  "come home",
+]
+
+test "a woman whose name begins a sentence can be called, and the sentence can still be used" {
+  name = "Grandmothers"
+  script = read(
+    household + """
+      Teach the hop:
+        Walk 1 east.
+      Grandmother {name} comes out at 1,1, and takes 1 beat a step.
+      Grandmothers Oda and Tove come out at 1,1, and take 1 beat a step.
+      {name}, {each(sample_errands)}!
+      """
+  )
+  expect script.grandmothers.size == 4 and script.calls.map(call => call.grandmother) == [1]
+}

@@ -89,14 +89,20 @@ pub fn Line.lacks(self, wanted: Str) -> Mistake {
 
 // Moves past the phrase if all of it comes next, in any case.
 pub fn Line.eat(edit self, phrase: Str) -> Bool {
-  var at = @next
+  if not @is_at(phrase) { return false }
+  @next += phrase.words().count()
+  true
+}
+
+// Says whether the phrase comes next, after `skipped` words, without moving past anything.
+pub fn Line.is_at(self, phrase: Str, skipped: Size = 0) -> Bool {
+  var at = @next + skipped
   for wanted in phrase.words() {
     word = @words.get(at) else return false
     if not word.equals_no_case_ascii(wanted) { return false }
     at += 1
   }
 
-  @next = at
   true
 }
 
