@@ -118,8 +118,17 @@ A route can hold any errands. After `follow` and its name, add any of these:
 ### Companies
 
     Grandmothers Ina, Oda, Tove and Edda come out at 30,60, and take 1 beat a step.
+    Gather Ina, Oda, Tove and Edda as the weavers.
+    Weavers, fetch the petals!
 
-`Grandmothers` introduces two or more who share a door and a pace.
+`Grandmothers` introduces two or more who share a door and a pace. `Gather` names a company of two or
+more who have been introduced, in the order given, and none twice. A woman may be in several companies,
+and can still be called alone. A company can't share its name with another, or with a grandmother.
+
+A call to a company gives each woman all its errands, after her earlier ones. Errands are checked as
+written, each one for the whole company in order before the next. That order settles ties, and which
+mistake is reported. An explanation names the woman. Everyone's steps and errands count toward the
+million that an evening has room for.
 
 ## What's proved, and what's tested
 

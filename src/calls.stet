@@ -1,8 +1,13 @@
 // Reads the calls that send grandmothers on their errands, and the routes that they're taught.
 part of script
 
-pub data Call { grandmother: Int, line: Int, errands: List<Errand> }
-pub data Errand { line: Int, act: Act }
+pub type Called = grandmother(Int) | company(Int)
+
+pub data Call { called: Called, line: Int, errands: List<Errand> }
+
+// An errand as it's written. That's one act, unless it's to fetch a mat.
+pub data Errand { line: Int, acts: List<Act> }
+
 pub data Leg { steps: Int, direction: Direction }
 
 pub type Act =
@@ -43,13 +48,19 @@ const verbs = ["fetch", "walk", "follow", "lift", "roll", "unroll", "wait", "com
 // Some words that begin a sentence can also be names, since older programs may have used them so.
 // If someone is called `name`, an errand after it makes the line a call.
 fn Script.is_calling(self, name: Str, line: Line) -> Bool {
-  @grandmother_names.find(name) is not none and verbs.any(verb => line.is_at(verb, 1))
+  (@grandmother_names.find(name) else @company_names.find(name)) is not none
+    and verbs.any(verb => line.is_at(verb, 1))
 }
 
 // Ina, walk to the moon, lift it, and come home!
 fn Script.read_call(edit self, edit line: Line) {
-  grandmother = @grandmother_names.look_up(edit line)
-  @calls.push(Call { grandmother, line: line.number, errands: @read_errands(edit line) })
+  name = line.read_name("the name of a grandmother")
+  called: Called = match @company_names.find(name) {
+    some(company) => :company(company)
+    none => :grandmother(@grandmother_names.number(name, line))
+  }
+
+  @calls.push(Call { called, line: line.number, errands: @read_errands(edit line) })
 }
 
 // Teach the zigzag:
@@ -70,10 +81,7 @@ fn Script.read_route(edit self, edit paragraph: Paragraph) {
 fn Script.read_errands(self, edit line: Line) -> List<Errand> {
   var errands = List<Errand>(), last_mat: Int? = none
   loop {
-    for act in @read_acts(edit line, edit last_mat) {
-      errands.push(Errand { line: line.number, act })
-    }
-
+    errands.push(Errand { line: line.number, acts: @read_acts(edit line, edit last_mat) })
     if line.is_done() { return errands }
   }
 }

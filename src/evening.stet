@@ -2,7 +2,7 @@
 import ./bearing { Bearing }
 import ./ground { Offset }
 import ./journey { Journey, Obstacle }
-import ./script { Act, Call, Errand, Leg, Script }
+import ./script { Act, Call, Errand, Leg, Manner, Script }
 import ./words { Mistake }
 
 // A few lines of routes inside routes could otherwise ask for more steps than memory can hold.
@@ -10,6 +10,10 @@ const max_effort = 1_000_000
 
 // Who is doing an errand, the line that it's written on, and the line of the call that led to it.
 pub data Doing { grandmother: Int, line: Int, call_line: Int }
+
+// A woman's place in the company that was called, and how its route is turned for her. One who's
+// called alone is a company of one.
+data Place { grandmother: Int, bearing: Bearing = Bearing {} }
 
 // `stance` is the first one in her journey at which she holds the mat.
 pub data Lift { by: Doing, stance: Int, beat: Int }
@@ -148,26 +152,40 @@ fn Chores.answer(edit self, call: Call) {
   proved require is_tallied(@journeys, @lifts)
   claim if succeeds { is_tallied(@journeys, @lifts) }
 
-  doing = Doing { grandmother: call.grandmother, line: call.line, call_line: call.line }
-  @run(doing, call.errands, Bearing {}) catch TooDeep(_) {
+  women: List<Int> = match call.called {
+    :grandmother(her) => [her]
+    :company(company) => @plan.companies[company]
+  }
+
+  places = women.map(grandmother => Place { grandmother })
+  @run(places, call.errands, call.line) catch TooDeep(_) {
+    doing = Doing { grandmother: women[0], line: call.line, call_line: call.line }
     fail @refusal(doing, "can't keep track of so many routes, each inside another")
   }
 }
 
-fn Chores.run(edit self, caller: Doing, errands: [Errand], outer: Bearing) {
+// Each errand is done by the whole company, in order, before the next. So are those in a route.
+fn Chores.run(edit self, places: [Place], errands: [Errand], call_line: Int) {
   proved require is_tallied(@journeys, @lifts)
   claim if succeeds { is_tallied(@journeys, @lifts) }
   max_depth 200
 
   for errand in errands {
-    doing = Doing { ..caller, line: errand.line }
-    @perform(doing, errand.act, outer)
-    if errand.act is :follow(route, manner) {
+    for place in places {
+      doing = Doing { grandmother: place.grandmother, line: errand.line, call_line }
+      for act in errand.acts { @perform(doing, act, place.bearing) }
+    }
+
+    if errand.acts is [:follow(route, manner)] {
       for round in 0..manner.times {
-        @run(doing, @plan.routes[route], manner.bearing(round).inside(outer))
+        @run(places.map(place => place.in_route(manner, round)), @plan.routes[route], call_line)
       }
     }
   }
+}
+
+fn Place.in_route(self, manner: Manner, round: Int) -> Place {
+  Place { ..self, bearing: manner.bearing(round).inside(@bearing) }
 }
 
 fn Chores.perform(edit self, doing: Doing, act: Act, route_bearing: Bearing) {

@@ -19,18 +19,24 @@ pub fn Names.introduce(edit self, edit line: Line) -> Text {
     fail line.mistake("\"{name}\" has a meaning already, so it can't be a name.")
   }
 
-  if @indexes.get(key) is some(index) {
-    fail line.mistake("There's already a {@kind} called {name}, on line {@entries[index].line}.")
-  }
-
+  @check_unused(name, line)
   @indexes[key] = @entries.size
   @entries.push(Entry { name, line: line.number })
   name
 }
 
+pub fn Names.check_unused(self, name: Str, line: Line) {
+  if @find(name) is some(index) {
+    fail line.mistake("There's already a {@kind} called {name}, on line {@entries[index].line}.")
+  }
+}
+
 // Reads a name that's been introduced, and returns its number.
 pub fn Names.look_up(self, edit line: Line) -> Int {
-  name = line.read_name("the name of a {@kind}")
+  @number(line.read_name("the name of a {@kind}"), line)
+}
+
+pub fn Names.number(self, name: Str, line: Line) -> Int {
   @find(name) else fail line.mistake("No {@kind} called {name} comes before this line.")
 }
 

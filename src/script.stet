@@ -21,6 +21,8 @@ pub data Script {
   mat_names: Names = Names("mat"),
   grandmothers: List<Grandmother> = [],
   grandmother_names: Names = Names("grandmother"),
+  companies: List<List<Int>> = [],  // each has its grandmothers' numbers, in its own order
+  company_names: Names = Names("company"),
   routes: List<List<Errand>> = [],
   route_names: Names = Names("route"),
   calls: List<Call> = [],
@@ -74,6 +76,8 @@ fn Script.read_sentence(edit self, edit line: Line) {
     @read_grandmother(edit line)
   } else if not @is_calling("grandmothers", line) and line.eat("grandmothers") {
     @read_grandmothers(edit line)
+  } else if not @is_calling("gather", line) and line.eat("gather") {
+    @read_company(edit line)
   } else if line.eat("yard") or line.eat("storm") {
     fail line.mistake("There's only one yard and one storm, and they come first.")
   } else {
@@ -105,7 +109,7 @@ fn read_storm(edit line: Line) -> Storm {
 
 // Grandmother Ina comes out at 20,30, and takes 2 beats a step.
 fn Script.read_grandmother(edit self, edit line: Line) {
-  name = @grandmother_names.introduce(edit line)
+  name = @introduce_grandmother(edit line)
   line.demand("comes out at")
   @grandmothers.push(read_door_and_pace(edit line, @yard, name, "takes"))
 }
@@ -118,7 +122,7 @@ fn Script.read_grandmothers(edit self, edit line: Line) {
       fail line.lacks(`"come out at"`)
     }
 
-    introduced.push(@grandmother_names.introduce(edit line))
+    introduced.push(@introduce_grandmother(edit line))
   }
 
   if introduced.size < 2 {
@@ -127,6 +131,12 @@ fn Script.read_grandmothers(edit self, edit line: Line) {
 
   each_one = read_door_and_pace(edit line, @yard, introduced[0], "take")
   @grandmothers.grow_by(introduced.size, each_one)
+}
+
+fn Script.introduce_grandmother(edit self, edit line: Line) -> Text {
+  name = @grandmother_names.introduce(edit line)
+  @company_names.check_unused(name, line)
+  name
 }
 
 fn read_door_and_pace(edit line: Line, yard: Yard, name: Str, verb: Str) -> Grandmother {
@@ -139,6 +149,28 @@ fn read_door_and_pace(edit line: Line, yard: Yard, name: Str, verb: Str) -> Gran
   pace = read_beats(edit line)
   line.demand("step")
   Grandmother { door, pace }
+}
+
+// Gather Ina, Oda and Tove as the weavers.
+fn Script.read_company(edit self, edit line: Line) {
+  // If a woman is called As, the "as" that ends the list is the one before the line's last word.
+  is_as_a_name = @grandmother_names.find("as") is not none
+  var company = Set<Int>()
+  while (is_as_a_name and line.words_left() > 2) or not line.eat("as") {
+    if line.is_done() { fail line.lacks(`"as" and a name for the company`) }
+    grandmother = @grandmother_names.look_up(edit line)
+    if not company.add(grandmother) {
+      fail line.mistake("{@grandmother_names.name(grandmother)} can't be in one company twice.")
+    }
+  }
+
+  if company.size < 2 {
+    fail line.mistake("A company needs two or more grandmothers.")
+  }
+
+  name = @company_names.introduce(edit line)
+  @grandmother_names.check_unused(name, line)
+  @companies.push(company.keys())
 }
 
 fn read_side(edit line: Line) -> Side { line.read_number("a size", ground.max_side) }

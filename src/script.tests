@@ -103,7 +103,9 @@ const household = opening + """
 
   """
 
-fn acts(call: Str) -> List<Act> { read(household + call).calls[0].errands.map(it => it.act) }
+fn acts(call: Str) -> List<Act> {
+  read(household + call).calls[0].errands.flat_map(it => it.acts)
+}
 
 test "a call is read as a list of errands" {
   expect acts("Ina, walk 3 east, then walk 2 south by 1 west, and walk to 4,4.") == [
@@ -232,15 +234,62 @@ const sample_errands = [
 ]
 
 test "a woman whose name begins a sentence can be called, and the sentence can still be used" {
-  name = "Grandmothers"
+  name = each("Grandmothers", "Gather")
   script = read(
     household + """
       Teach the hop:
         Walk 1 east.
       Grandmother {name} comes out at 1,1, and takes 1 beat a step.
       Grandmothers Oda and Tove come out at 1,1, and take 1 beat a step.
+      Gather Oda and {name} as the sisters.
       {name}, {each(sample_errands)}!
       """
   )
-  expect script.grandmothers.size == 4 and script.calls.map(call => call.grandmother) == [1]
+  expect script.companies == [[2, 1]] and script.calls.map(call => call.called) == [:grandmother(1)]
+}
+
+// After this, a test's own lines begin on line 7.
+const sisters = household + """
+  Grandmothers Oda and Tove come out at 1,1, and take 1 beat a step.
+  Gather Tove and Ina as the sisters.
+
+  """
+
+test "a woman can be in several companies, and each keeps its own order" {
+  script =
+    read(sisters + "Gather Oda, Ina and Tove as the moon.\nMoon, come home!\nIna, come home!")
+  expect script.companies == [[2, 0], [1, 0, 2]]
+  expect script.calls.map(call => call.called) == [:company(1), :grandmother(0)]
+}
+
+test "a company can be called the grandmothers, and a woman As" {
+  script = read(
+    sisters + """
+      Gather Oda and Ina as the grandmothers.
+      Grandmothers Edda and As come out at 1,1, and take 1 beat a step.
+      Gather As and Edda as the cousins.
+      Gather Edda and As as the aunts.
+      Grandmothers, come home!
+      """
+  )
+  expect script.companies[1..] == [[1, 0], [4, 3], [3, 4]]
+  expect script.calls.map(call => call.called) == [:company(1)]
+}
+
+test "a mistake in gathering a company is explained" {
+  (source, expected) = each(
+    ("Gather Ina as the one.", "A company needs two or more grandmothers."),
+    ("Gather Ina, Oda and ina as the three.", "Ina can't be in one company twice."),
+    ("Gather Ina and Edda as the two.", "No grandmother called Edda comes before this line."),
+    ("Gather Oda and the sisters as all.", "No grandmother called sisters comes before this line."),
+    ("Gather Ina and Oda.", `I expected "as" and a name for the company, but the line ended.`),
+    ("Gather Ina and Oda as", "I expected a name for the company, but the line ended."),
+    ("Gather Ina and Oda as old friends.", `I expected the end of the line, but found "friends".`),
+    ("Gather Ina and Oda as the storm.", `"storm" has a meaning already, so it can't be a name.`),
+    ("Gather Ina and Oda as the Sisters.", "There's already a company called Sisters, on line 6."),
+    ("Gather Ina and Oda as tove.", "There's already a grandmother called tove, on line 5."),
+    ("Grandmother Sisters comes", "There's already a company called Sisters, on line 6."),
+    ("Grandmothers Edda and Sisters come", "There's already a company called Sisters, on line 6."),
+  )
+  expect complaint(sisters + source) == "7: {expected}"
 }

@@ -79,6 +79,8 @@ pub fn Line.mistake(self, explanation: Str) -> Mistake { Mistake { line: @number
 
 pub fn Line.is_done(self) -> Bool { @next == @words.size }
 
+pub fn Line.words_left(self) -> Int { @words.size - @next }
+
 // Says that `wanted` should have come next.
 pub fn Line.lacks(self, wanted: Str) -> Mistake {
   @mistake(match @words.get(@next) {

@@ -1,0 +1,97 @@
+// Calls to a company, from the program's words to its timetable.
+import ./evening
+import ./script
+import ./timetable
+
+// A test's own lines begin on line 7. The leaves are 4 steps from either door.
+const household = """
+  The yard is 9 by 9.
+  The storm comes from the west.
+  Spread the leaves, square, 3 by 3, at 5,5, stacked 2 high.
+  Grandmother Tove comes out at 1,5, and takes 3 beats a step.
+  Grandmothers Ina and Oda come out at 5,9, and take 1 beat a step.
+  Gather Oda and Ina as the sisters.
+
+  """
+
+fn outcome(source: Str) -> Text {
+  plan = script.read(source)
+  over = evening.pass(plan) catch mistake { return "{mistake.line}: {mistake.explanation}" }
+  timetable.text(plan, over).lines().join("\n")
+}
+
+test "one stack's lifts in one beat are listed in the company's order" {
+  expect outcome(household + "Sisters, fetch the leaves!") == """
+    beat 0: Tove is indoors
+    beat 4: Oda lifts the leaves (line 7)
+    beat 4: Ina lifts the leaves (line 7)
+    beat 8: Ina is indoors
+    beat 8: Oda is indoors
+    """
+}
+
+test "each woman does a company's errands after her own, and doesn't wait for the others" {
+  expect outcome(household + "Oda, wait 9 beats.\nSisters, fetch the leaves!\nIna, wait 1 beat.")
+    == """
+      beat  0: Tove is indoors
+      beat  4: Ina lifts the leaves (line 8)
+      beat  9: Ina is indoors
+      beat 13: Oda lifts the leaves (line 8)
+      beat 17: Oda is indoors
+      """
+}
+
+test "a company's mistake names the woman, and the first errand that anyone can't do" {
+  (calls, expected) = each(
+    ("Sisters, walk 1 south.", "7: Oda can't walk from 5,9 to 5,10, which is past the fence."),
+    (
+      "Ina, walk 4 east.\nSisters, walk 1 east, and roll it up.",
+      "8: Ina can't walk from 9,9 to 10,9, which is past the fence.",
+    ),
+    (
+      "Teach the ray:\n  Walk 1 east.\n  Roll it up.\nIna, walk 4 east.\nSisters, follow the ray.",
+      "8: Ina can't walk from 9,9 to 10,9, which is past the fence. She was called on line 11.",
+    ),
+    (
+      "Tove, fetch the leaves!\nSisters, fetch the leaves!",
+      "7: Tove can't lift the leaves at beat 12, because Ina lifted the last of the 2 at beat 4, on line 8.",
+    ),
+    (
+      "Oda, fetch the leaves!\nIna, wait 8 beats.\nSisters, fetch the leaves!",
+      "9: Ina can't lift the leaves at beat 12, because Oda lifted the last of the 2 at beat 12, on line 9.",
+    ),
+  )
+  expect outcome(household + calls) == expected
+}
+
+test "what a company leaves of a stack is refused" {
+  expect outcome(
+    household.replace("2 high", "5 high") + "Sisters, fetch the leaves, and fetch it overhead!"
+  ) == "3: Nobody fetches 1 mat of the leaves, so it's left out in the rain."
+}
+
+// Each sister's `follow` and 499 laps come to 499,001. That leaves 1,998 for the two of them.
+const long_evening = """
+  The yard is 1000 by 1.
+  The storm comes from the west.
+  Grandmothers Ina and Oda come out at 1,1, and take 1 beat a step.
+  Gather Ina and Oda as the sisters.
+  Teach the lap:
+    Walk 500 east, and walk 500 west.
+  Sisters, follow the lap 499 times.
+
+  """
+
+const no_room = "can't go on, since an evening has room for only a million steps and errands."
+
+test "everyone's steps and errands count toward the million" {
+  expect evening.pass(script.read(long_evening + "Sisters, walk 999 east.")).end == 500_998
+  expect outcome(long_evening + "Sisters, walk 999 east, and wait 1 beat.") == "8: Ina {no_room}"
+}
+
+test "a fetch is one errand, which each woman finishes before the next is checked" {
+  // Ina has room to get to the dot and lift it, but not to come home, and Oda's turn never comes.
+  expect outcome(
+    long_evening + "Spread the dot, square, 1 by 1, at 1000,1.\nSisters, fetch the dot!"
+  ) == "9: Ina {no_room}"
+}
