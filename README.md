@@ -130,6 +130,16 @@ written, each one for the whole company in order before the next. That order set
 mistake is reported. An explanation names the woman. Everyone's steps and errands count toward the
 million that an evening has room for.
 
+A woman waits for the others only where she's told to, by one of two errands. Routes can hold them too.
+
+| Errand | What the company does |
+|-|-|
+| `wait for each other` | Each stays where she is until the last has come to this errand |
+| `set off 6 beats apart` | The same, but then the first goes on at once, the second 6 beats later, the third 12, and so on |
+
+A mat that's held overhead goes on sheltering meanwhile. For a woman who's called alone, these errands
+take no time.
+
 ## What's proved, and what's tested
 
 The proofs start from a program that has been read, and stop at the tiles' shades. They're about

@@ -19,6 +19,7 @@ pub type Act =
   | unroll
   | wait(beats: Int)
   | wait_until(beat: Int)
+  | set_off(beats_apart: Int)  // once the whole company has come to this errand
   | come_home
   | follow(route: Int, Manner)
 
@@ -40,10 +41,11 @@ pub fn Manner.bearing(self, round: Int) -> Bearing {
   }.inside(@reflection)
 }
 
-const any_errand = "an errand (fetch, walk, follow, lift, roll it up, unroll it, wait or come home)"
+const any_errand =
+  "an errand (fetch, walk, follow, lift, roll it up, unroll it, wait, set off or come home)"
 
 // The words that an errand can begin with.
-const verbs = ["fetch", "walk", "follow", "lift", "roll", "unroll", "wait", "come"]
+const verbs = ["fetch", "walk", "follow", "lift", "roll", "unroll", "wait", "set", "come"]
 
 // Some words that begin a sentence can also be names, since older programs may have used them so.
 // If someone is called `name`, an errand after it makes the line a call.
@@ -115,6 +117,17 @@ fn Script.read_acts(self, edit line: Line, edit last_mat: Int?) -> List<Act> {
   if line.eat("wait until") {
     line.demand("beat")
     return [:wait_until(line.read_number("a beat"))]
+  }
+
+  if line.eat("wait for") {
+    line.demand("each other")
+    return [:set_off(0)]
+  }
+
+  if line.eat("set off") {
+    beats = read_beats(edit line)
+    line.demand("apart")
+    return [:set_off(beats)]
   }
 
   if line.eat("wait") { return [:wait(read_beats(edit line))] }

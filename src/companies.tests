@@ -87,6 +87,10 @@ const no_room = "can't go on, since an evening has room for only a million steps
 test "everyone's steps and errands count toward the million" {
   expect evening.pass(script.read(long_evening + "Sisters, walk 999 east.")).end == 500_998
   expect outcome(long_evening + "Sisters, walk 999 east, and wait 1 beat.") == "8: Ina {no_room}"
+  expect outcome(long_evening + "Sisters, walk 998 east, and wait for each other.")
+    .starts_with("beat")
+  expect outcome(long_evening + "Sisters, walk 999 east, and wait for each other.")
+    == "8: Ina {no_room}"
 }
 
 test "a fetch is one errand, which each woman finishes before the next is checked" {
@@ -94,4 +98,50 @@ test "a fetch is one errand, which each woman finishes before the next is checke
   expect outcome(
     long_evening + "Spread the dot, square, 1 by 1, at 1000,1.\nSisters, fetch the dot!"
   ) == "9: Ina {no_room}"
+}
+
+test "a company sets off in its own order, once the last has come" {
+  expect outcome("""
+    The yard is 12 by 9.
+    The storm comes from the west.
+    Spread the leaves, square, 3 by 3, at 6,5, stacked 3 high.
+    Grandmothers Ina and Oda come out at 6,9, and take 1 beat a step.
+    Grandmother Tove comes out at 1,5, and takes 2 beats a step.
+    Gather Oda, Tove and Ina as the weavers.
+    Weavers, walk to the leaves, set off 3 beats apart, lift it, walk 3 north, and come home!
+    """)
+    == """
+      beat 10: Oda lifts the leaves (line 7)
+      beat 13: Tove lifts the leaves (line 7)
+      beat 16: Ina lifts the leaves (line 7)
+      beat 20: Oda is indoors
+      beat 26: Ina is indoors
+      beat 29: Tove is indoors
+      """
+}
+
+test "a woman only waits for the company that was called, in a route too, and alone for nobody" {
+  expect outcome("""
+    The yard is 11 by 5.
+    The storm comes from the north.
+    Spread the dusk, square, 1 by 1, at 3,3, stacked 2 high.
+    Spread the dawn opposite the dusk.
+    Grandmothers Ina, Oda and Tove come out at 1,3, and take 1 beat a step.
+    Gather Ina and Oda as the sisters.
+    Gather Tove and Ina as the cousins.
+    Teach the meeting:
+      Wait for each other.
+    Ina, wait 10 beats, set off 50 beats apart, and follow the meeting!
+    Sisters, fetch the dusk!
+    Cousins, walk to the dawn, follow the meeting, and lift it!
+    """)
+    == """
+      beat  2: Oda lifts the dusk (line 11)
+      beat  4: Oda is indoors
+      beat 12: Ina lifts the dusk (line 11)
+      beat 22: Tove lifts the dawn (line 12)
+      beat 22: Ina lifts the dawn (line 12)
+      beat 30: Ina is indoors
+      beat 30: Tove is indoors
+      """
 }

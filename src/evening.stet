@@ -12,8 +12,8 @@ const max_effort = 1_000_000
 pub data Doing { grandmother: Int, line: Int, call_line: Int }
 
 // A woman's place in the company that was called, and how its route is turned for her. One who's
-// called alone is a company of one.
-data Place { grandmother: Int, bearing: Bearing = Bearing {} }
+// called alone is a company of one. Ranks count from 0.
+data Place { grandmother: Int, rank: Int, bearing: Bearing = Bearing {} }
 
 // `stance` is the first one in her journey at which she holds the mat.
 pub data Lift { by: Doing, stance: Int, beat: Int }
@@ -157,7 +157,7 @@ fn Chores.answer(edit self, call: Call) {
     :company(company) => @plan.companies[company]
   }
 
-  places = women.map(grandmother => Place { grandmother })
+  places = List.filled_by(women.size, rank => Place { grandmother: women[rank], rank })
   @run(places, call.errands, call.line) catch TooDeep(_) {
     doing = Doing { grandmother: women[0], line: call.line, call_line: call.line }
     fail @refusal(doing, "can't keep track of so many routes, each inside another")
@@ -171,9 +171,10 @@ fn Chores.run(edit self, places: [Place], errands: [Errand], call_line: Int) {
   max_depth 200
 
   for errand in errands {
+    all_come = @last_to_come(places)
     for place in places {
       doing = Doing { grandmother: place.grandmother, line: errand.line, call_line }
-      for act in errand.acts { @perform(doing, act, place.bearing) }
+      for act in errand.acts { @perform(doing, act, place, all_come) }
     }
 
     if errand.acts is [:follow(route, manner)] {
@@ -184,22 +185,41 @@ fn Chores.run(edit self, places: [Place], errands: [Errand], call_line: Int) {
   }
 }
 
+// Returns the beat at which the last of the company has done all her errands so far.
+fn Chores.last_to_come(self, places: [Place]) -> Int {
+  claim every place in places { @journeys[place.grandmother].now().beat <= result }
+  claim any place in places { @journeys[place.grandmother].now().beat == result }
+
+  beats = places.map(place => @journeys[place.grandmother].now().beat)
+  beats.max() else panic("a call is to someone")
+}
+
 fn Place.in_route(self, manner: Manner, round: Int) -> Place {
   Place { ..self, bearing: manner.bearing(round).inside(@bearing) }
 }
 
-fn Chores.perform(edit self, doing: Doing, act: Act, route_bearing: Bearing) {
+// `all_come` is the beat at which the last of her company comes to this errand.
+fn Chores.perform(edit self, doing: Doing, act: Act, place: Place, all_come: Int) {
   proved require is_tallied(@journeys, @lifts)
   claim if succeeds { is_tallied(@journeys, @lifts) }
 
   // An errand is refused just when it's impossible, or the evening has no more room.
   spec her_before = (old @journeys)[doing.grandmother]
-  claim fails
-    == (not is_possible(act, route_bearing, her_before, old @lifts) or @effort > 1_000_000)
+  spec can_be_done = is_possible(act, place, all_come, her_before, old @lifts)
+  claim fails == (not can_be_done or @effort > 1_000_000)
 
   // An errand uses up only its own share of that room.
-  claim if is_possible(act, route_bearing, her_before, old @lifts) {
-    @effort == old @effort + effort_of(act, route_bearing, her_before)
+  claim if can_be_done {
+    @effort == old @effort + effort_of(act, place.bearing, her_before)
+  }
+
+  // To set off, she stays as she is, mat and all, until the last has come and her turn is due.
+  claim if succeeds and act is :set_off(apart) {
+    stances = @journeys[doing.grandmother].stances
+    stances.size == her_before.stances.size + 1
+      and stances[stances.size - 1].beat == all_come + place.rank * apart
+      and stances[stances.size - 1].tile == her_before.now().tile
+      and stances[stances.size - 1].load == her_before.now().load
   }
 
   // A lift is noted under its own line, and the note isn't changed afterward.
@@ -232,7 +252,7 @@ fn Chores.perform(edit self, doing: Doing, act: Act, route_bearing: Bearing) {
   edit her = @journeys[doing.grandmother]
   stances_before = her.stances.size
   match act {
-    :walk(legs) => her.walk(total(legs, route_bearing))
+    :walk(legs) => her.walk(total(legs, place.bearing))
     :walk_to(tile) => her.walk_to(tile)
     :walk_to_mat(mat) => her.walk_to(@plan.mats[mat].middle)
     :lift(mat) => her.lift(mat)
@@ -240,6 +260,7 @@ fn Chores.perform(edit self, doing: Doing, act: Act, route_bearing: Bearing) {
     :unroll => her.hold(true)
     :wait(beats) => her.wait_until(her.now().beat + beats)
     :wait_until(beat) => her.wait_until(beat)
+    :set_off(apart) => her.wait_until(all_come + place.rank * apart)
     :come_home => her.come_home()
     :follow(_, _) => {}  // The route's own errands come next.
   } catch obstacle {
@@ -258,16 +279,23 @@ fn Chores.perform(edit self, doing: Doing, act: Act, route_bearing: Bearing) {
   if act is :lift(mat) { @note_lift(mat, Lift { by: doing, stance, beat }) }
 }
 
-spec fn is_possible(act: Act, route_bearing: Bearing, her: Journey, lifts: [List<Lift>]) -> Bool {
+spec fn is_possible(
+  act: Act,
+  place: Place,
+  all_come: Int,
+  her: Journey,
+  lifts: [List<Lift>],
+) -> Bool {
   now = her.now()
   match act {
-    :walk(legs) => her.yard.has(now.tile.plus(total(legs, route_bearing)))
+    :walk(legs) => her.yard.has(now.tile.plus(total(legs, place.bearing)))
     :walk_to(tile) => her.yard.has(tile)
     :walk_to_mat(mat) => her.yard.has(her.mats[mat].middle)
     :lift(mat) => can_lift(her, mat) and lifts[mat].size < her.mats[mat].height
     :roll_up | :unroll => now.load is not none
     :wait(beats) => beats >= 0
     :wait_until(beat) => beat >= now.beat
+    :set_off(apart) => all_come + place.rank * apart >= now.beat
     :come_home | :follow(_, _) => true
   }
 }

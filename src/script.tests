@@ -116,6 +116,7 @@ test "a call is read as a list of errands" {
   expect acts("Ina, walk to the moon, lift it, roll it up, unroll it, and come home!")
     == [:walk_to_mat(0), :lift(0), :roll_up, :unroll, :come_home]
   expect acts("INA, wait 1 beat, and wait until beat 9.") == [:wait(1), :wait_until(9)]
+  expect acts("Ina, wait for each other, and set off 6 beats apart.") == [:set_off(0), :set_off(6)]
 }
 
 test "to fetch a mat is to walk to it, lift it and come home" {
@@ -135,6 +136,12 @@ test "a mistake in a call is explained" {
     ("Ina, lift it!", `I can't tell which mat "it" is, since this line hasn't named one.`),
     ("Ina, walk to 21,1.", `I expected a column from 1 to 20, but found "21".`),
     ("Ina, wait 3 hours.", `I expected "beats", but found "hours".`),
+    ("Ina, wait for Oda.", `I expected "each", but found "Oda".`),
+    (
+      "Ina, set off 0 beats apart.",
+      `I expected a number of beats from 1 to 1000000, but found "0".`,
+    ),
+    ("Ina, set off 6 beats.", `I expected "apart", but the line ended.`),
   )
   expect complaint(household + call) == "5: {expected}"
 }
@@ -230,6 +237,7 @@ const sample_errands = [
   "roll it up",
   "unroll it",
   "wait 1 beat",
+  "set off 1 beat apart",
   "come home",
 ]
 

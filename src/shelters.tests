@@ -32,6 +32,18 @@ test "the ground under a stack stays dry until the last is lifted, whichever cal
   ) == [[12, 12, 12, 6, 12], [12, 12, 12, 11, 12]]
 }
 
+test "a mat that's overhead goes on sheltering while she waits for the others" {
+  // Oda holds hers over 4,2 from beat 1 until Ina comes at beat 6, and for one step more.
+  expect wet_beats(
+    lane.replace("at 4,1", "at 4,1, stacked 2 high") + """
+      Grandmother Oda comes out at 5,1, and takes 1 beat a step.
+      Gather Ina and Oda as the sisters.
+      Sisters, walk to the dot, lift it, and wait for each other!
+      Ina, roll it up!
+      """
+  ) == [[12, 12, 12, 6, 12], [12, 12, 12, 6, 12]]
+}
+
 // The model below lives through an evening a beat at a time. It has a yard of 5 by 4, with a storm
 // from the west that takes one beat to cross each column. Each of its two grandmothers has a mat.
 data Walker { door: (Int, Int), pace: Int, mat: List<(Int, Int)> }
