@@ -137,8 +137,15 @@ A woman waits for the others only where she's told to, by one of two errands. Ro
 | `wait for each other` | Each stays where she is until the last has come to this errand |
 | `set off 6 beats apart` | The same, but then the first goes on at once, the second 6 beats later, the third 12, and so on |
 
-A mat that's held overhead goes on sheltering meanwhile. For a woman who's called alone, these errands
-take no time.
+A mat that's held overhead goes on sheltering meanwhile. There are also two more manners for `follow`,
+which combine with the others, and with routes inside routes.
+
+| Manner | What changes |
+|-|-|
+| `fanning out` | Each woman's route is turned clockwise from the one before by an equal share of the circle. That adds to `facing`, before any mirroring. It takes two, four or eight women |
+| `in pairs` | The second, the fourth and so on follow it mirrored, or unmirrored if it also says `mirrored` |
+
+For a woman who's called alone, these errands take no time, and these manners change nothing.
 
 ## What's proved, and what's tested
 

@@ -30,15 +30,27 @@ pub data Manner {
   turn_each_time: Int = 0,
   is_growing: Bool = false,
   reflection: Bearing = Bearing {},
+  is_fanning_out: Bool = false,
+  is_in_pairs: Bool = false,
 }
 
-// The reflection comes last, so that it mirrors the turns as well as the steps. Rounds count
-// from 0.
-pub fn Manner.bearing(self, round: Int) -> Bearing {
-  Bearing {
+// To fan out, a company has to share the compass's eight directions equally.
+pub fn Manner.suits(self, company_size: Int) -> Bool {
+  not @is_fanning_out or company_size is 1 | 2 | 4 | 8
+}
+
+// The reflection comes last, so that it mirrors the turns as well as the steps. Rounds count from
+// 0, and so does `rank`, which is her place in the company.
+pub fn Manner.bearing(self, round: Int, rank: Int, company_size: Int) -> Bearing {
+  require @suits(company_size)
+
+  fan = if @is_fanning_out { rank * 8 / company_size } else { 0 }
+  own = Bearing {
     scale: if @is_growing { round + 1 } else { 1 },
-    eighths: Int(@facing) + @turn_each_time * round,
+    eighths: Int(@facing) + fan + @turn_each_time * round,
   }.inside(@reflection)
+
+  if @is_in_pairs and rank % 2 == 1 { own.inside(bearing.mirrored) } else { own }
 }
 
 const any_errand =
@@ -141,7 +153,7 @@ fn Script.read_mat_name(self, edit line: Line, edit last_mat: Int?) -> Int {
     else fail line.mistake(`I can't tell which mat "it" is, since this line hasn't named one.`)
 }
 
-// 4 times, facing east, turning right, growing, mirrored, upside down
+// 4 times, facing east, turning right, growing, mirrored, upside down, fanning out, in pairs
 fn read_manner(edit line: Line) -> Manner {
   var manner = Manner {}, said = Set<Text>()
   loop {
@@ -167,6 +179,14 @@ fn read_manner(edit line: Line) -> Manner {
     } else if line.eat("upside down") {
       manner.reflection = manner.reflection.inside(bearing.upside_down)
       "to go upside down"
+    } else if line.eat("fanning") {
+      line.demand("out")
+      manner.is_fanning_out = true
+      "to fan out"
+    } else if line.eat("in") {
+      line.demand("pairs")
+      manner.is_in_pairs = true
+      "to go in pairs"
     } else {
       return manner
     }

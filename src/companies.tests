@@ -131,7 +131,7 @@ test "a woman only waits for the company that was called, in a route too, and al
     Gather Tove and Ina as the cousins.
     Teach the meeting:
       Wait for each other.
-    Ina, wait 10 beats, set off 50 beats apart, and follow the meeting!
+    Ina, wait 10 beats, set off 50 beats apart, and follow the meeting, fanning out, in pairs!
     Sisters, fetch the dusk!
     Cousins, walk to the dawn, follow the meeting, and lift it!
     """)
@@ -144,4 +144,59 @@ test "a woman only waits for the company that was called, in a route too, and al
       beat 30: Ina is indoors
       beat 30: Tove is indoors
       """
+}
+
+test "fanning out adds to the way that she faces, and pairs are mirrored after that" {
+  expect outcome("""
+    The yard is 16 by 11.
+    The storm comes from the south.
+    Spread the petals, square, 1 by 1, at 10,6, stacked 4 high.
+    Grandmothers Ina, Oda, Tove and Edda come out at 1,1, and take 1 beat a step.
+    Gather Ina, Oda, Tove and Edda as the weavers.
+    Teach the hook:
+      Walk 4 north by 1 east.
+    Weavers, walk to the petals, lift it, and follow the hook, facing east, fanning out, in pairs!
+    """)
+    == """
+      beat  9: Ina lifts the petals (line 8)
+      beat  9: Oda lifts the petals (line 8)
+      beat  9: Tove lifts the petals (line 8)
+      beat  9: Edda lifts the petals (line 8)
+      beat 18: Tove is indoors
+      beat 21: Edda is indoors
+      beat 23: Oda is indoors
+      beat 26: Ina is indoors
+      """
+}
+
+// The weavers are G1, G2 and so on. A test's own lines begin on line 8.
+fn weavers(count: Int) -> Text {
+  names = List.filled_by(count, i => "G{i + 1}").join(", ")
+  """
+    The yard is 9 by 9.
+    The storm comes from the west.
+    Grandmothers {names} come out at 5,9, and take 1 beat a step.
+    Gather {names} as the weavers.
+    Teach the ray:
+      Walk 3 north.
+      Walk 4 north.
+
+    """
+}
+
+test "the first to meet the fence is reported, though an earlier woman would meet it later" {
+  expect outcome(weavers(4) + "Weavers, walk to 7,7, and follow the ray, fanning out!")
+    == "6: G2 can't walk from 7,7 to 10,7, which is past the fence. She was called on line 8."
+}
+
+test "only two, four or eight can fan out, and the rest are refused at that errand's line" {
+  count = each(3, 5, 6, 7, 9, 16)
+  refusal = "G1 can't fan out in a company of {count}. That takes two, four or eight women."
+  expect outcome(weavers(count) + "Weavers, walk to 5,5!\nWeavers, follow the ray, fanning out!")
+    == "9: {refusal}"
+
+  star = weavers(count) + "Teach the star:\n  Follow the ray, fanning out.\n"
+  expect outcome(star + "Weavers, follow the star!") == "9: {refusal} She was called on line 10."
+  expect outcome(star + "G2, follow the star!\nWeavers, come home, and follow the ray, in pairs!")
+    .starts_with("beat")
 }

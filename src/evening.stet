@@ -13,7 +13,7 @@ pub data Doing { grandmother: Int, line: Int, call_line: Int }
 
 // A woman's place in the company that was called, and how its route is turned for her. One who's
 // called alone is a company of one. Ranks count from 0.
-data Place { grandmother: Int, rank: Int, bearing: Bearing = Bearing {} }
+data Place { grandmother: Int, rank: Int, company_size: Int, bearing: Bearing = Bearing {} }
 
 // `stance` is the first one in her journey at which she holds the mat.
 pub data Lift { by: Doing, stance: Int, beat: Int }
@@ -157,7 +157,12 @@ fn Chores.answer(edit self, call: Call) {
     :company(company) => @plan.companies[company]
   }
 
-  places = List.filled_by(women.size, rank => Place { grandmother: women[rank], rank })
+  places = List.filled_by(women.size, rank => Place {
+    grandmother: women[rank],
+    rank,
+    company_size: women.size,
+  })
+
   @run(places, call.errands, call.line) catch TooDeep(_) {
     doing = Doing { grandmother: women[0], line: call.line, call_line: call.line }
     fail @refusal(doing, "can't keep track of so many routes, each inside another")
@@ -195,7 +200,7 @@ fn Chores.last_to_come(self, places: [Place]) -> Int {
 }
 
 fn Place.in_route(self, manner: Manner, round: Int) -> Place {
-  Place { ..self, bearing: manner.bearing(round).inside(@bearing) }
+  Place { ..self, bearing: manner.bearing(round, @rank, @company_size).inside(@bearing) }
 }
 
 // `all_come` is the beat at which the last of her company comes to this errand.
@@ -262,7 +267,10 @@ fn Chores.perform(edit self, doing: Doing, act: Act, place: Place, all_come: Int
     :wait_until(beat) => her.wait_until(beat)
     :set_off(apart) => her.wait_until(all_come + place.rank * apart)
     :come_home => her.come_home()
-    :follow(_, _) => {}  // The route's own errands come next.
+    // The route's own errands come next.
+    :follow(_, manner) => if not manner.suits(place.company_size) {
+      fail Obstacle.cannot_fan_out(place.company_size)
+    }
   } catch obstacle {
     fail @refusal(doing, explain(@plan, obstacle, her))
   }
@@ -296,7 +304,8 @@ spec fn is_possible(
     :wait(beats) => beats >= 0
     :wait_until(beat) => beat >= now.beat
     :set_off(apart) => all_come + place.rank * apart >= now.beat
-    :come_home | :follow(_, _) => true
+    :come_home => true
+    :follow(_, manner) => not manner.is_fanning_out or [1, 2, 4, 8].has(place.company_size)
   }
 }
 
@@ -379,5 +388,7 @@ fn explain(plan: Script, obstacle: Obstacle, her: Journey) -> Text {
     :arms_full(held) => "can't lift a mat while she's carrying the {plan.mat_names.name(held)}"
     :empty_handed => "has no mat in her hands"
     :too_late(beat) => "can't wait until beat {beat}, because it's already beat {now.beat}"
+    :cannot_fan_out(company_size) =>
+      "can't fan out in a company of {company_size}. That takes two, four or eight women"
   }
 }

@@ -18,6 +18,7 @@ pub type Obstacle =
   | arms_full(held: Int)
   | empty_handed
   | too_late(beat: Int)
+  | cannot_fan_out(company_size: Int)
 
 pub type Journey {
   pub readonly yard: Yard,

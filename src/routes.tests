@@ -1,5 +1,5 @@
 // A model of routes, written from README.md. It spells a route out as plain walks, by turning and
-// mirroring each step on its own, and a grandmother has to go the same way with either.
+// mirroring each step on its own, and each woman of a company has to go the same way with either.
 import ./evening
 import ./script
 
@@ -32,7 +32,15 @@ data Manner {
   is_growing: Bool,
   is_mirrored: Bool,
   is_upside_down: Bool,
+  is_fanning_out: Bool,
+  is_in_pairs: Bool,
 }
+
+// A company of one is a woman who's called alone.
+type Company = Int where it is 1 | 2 | 4 | 8
+
+// She's one of a company, of whom the first is 1.
+data Woman { number: Int, of: Company }
 
 data Leg { steps: Int, way: Way }
 data Walk { main: Leg, aside: Leg }
@@ -46,17 +54,22 @@ fn Manner.words(self) -> Text {
   if @is_growing { said += ", growing" }
   if @is_mirrored { said += ", mirrored" }
   if @is_upside_down { said += ", upside down" }
+  if @is_fanning_out { said += ", fanning out" }
+  if @is_in_pairs { said += ", in pairs" }
   said
 }
 
 // Returns the leg as it's walked in a repeat, of which the first is 1.
-fn Manner.change(self, leg: Leg, repeat: Int) -> Leg {
+fn Manner.change(self, leg: Leg, repeat: Int, her: Woman) -> Leg {
   var step = leg.way.step
-  for _ in 0..Int(@facing) + @turn.eighths * (repeat - 1) {
-    step = ((step.0 - step.1).sign(), (step.0 + step.1).sign())
+  var eighths = Int(@facing) + @turn.eighths * (repeat - 1)
+  if @is_fanning_out {
+    for _ in 1..her.number { eighths += 8 / her.of }
   }
 
-  if @is_mirrored { step = (-step.0, step.1) }
+  for _ in 0..eighths { step = ((step.0 - step.1).sign(), (step.0 + step.1).sign()) }
+
+  if @is_mirrored != (@is_in_pairs and her.number % 2 == 0) { step = (-step.0, step.1) }
   if @is_upside_down { step = (step.0, -step.1) }
   Leg {
     steps: if @is_growing { leg.steps * repeat } else { leg.steps },
@@ -64,11 +77,14 @@ fn Manner.change(self, leg: Leg, repeat: Int) -> Leg {
   }
 }
 
-fn Manner.spell_out(self, route: [Walk]) -> List<Walk> {
+fn Manner.spell_out(self, route: [Walk], her: Woman) -> List<Walk> {
   var walks = List<Walk>()
   for repeat in 1..=@times {
     for walk in route {
-      walks.push(Walk { main: @change(walk.main, repeat), aside: @change(walk.aside, repeat) })
+      walks.push(Walk {
+        main: @change(walk.main, repeat, her),
+        aside: @change(walk.aside, repeat, her),
+      })
     }
   }
 
@@ -89,19 +105,26 @@ fn start_for(walks: [Walk]) -> Text {
   "{column},{row}"
 }
 
-// Returns each tile that Ina comes to, and when.
-fn journey(routes: Str, start: Str, errands: Str) -> List<Text> {
-  plan = script.read("""
-    The yard is 1000 by 1000.
-    The storm comes from the west.
-    Grandmother Ina comes out at 1,1, and takes 2 beats a step.
-    {routes}
-    Ina, walk to {start}, {errands}.
-    """)
-  evening.pass(plan).journeys[0].stances.map(stance => "{stance.tile} at {stance.beat}")
+// Returns each tile that each of G1, G2 and the rest comes to, and when.
+fn journeys(size: Company, lines: Str) -> List<List<Text>> {
+  names = List.filled_by(size, i => "G{i + 1}")
+  var source = "The yard is 1000 by 1000.\nThe storm comes from the west.\n"
+  for name in names {
+    source += "Grandmother {name} comes out at 1,1, and takes 2 beats a step.\n"
+  }
+
+  if size > 1 { source += "Gather {names.join(", ")} as all.\n" }
+  plan = script.read(source + lines)
+  evening.pass(plan).journeys
+    .map(her => her.stances.map(stance => "{stance.tile} at {stance.beat}"))
 }
 
-fn check_routes(legs: [(Few, Way, Few, Way); 4], inner_manner: Manner, outer_manner: Manner) {
+fn check_routes(
+  legs: [(Few, Way, Few, Way); 4],
+  inner_manner: Manner,
+  outer_manner: Manner,
+  size: Company,
+) {
   walks = legs.map(((steps, way, other_steps, other_way)) => Walk {
     main: Leg { steps, way },
     aside: Leg { steps: other_steps, way: other_way },
@@ -115,21 +138,28 @@ fn check_routes(legs: [(Few, Way, Few, Way); 4], inner_manner: Manner, outer_man
       Follow the inner {inner_manner.words()}, and {walks[3].words()}.
     """
 
-  var outer: List<Walk> = [walks[2]]
-  outer.append(inner_manner.spell_out(walks[..2]))
-  outer.push(walks[3])
-  spelled_out = outer_manner.spell_out(outer)
-  start = start_for(spelled_out)
-  expect journey(routes, start, "follow the outer {outer_manner.words()}")
-    == journey("", start, spelled_out.map(walk => walk.words()).join(", "))
+  var starts = "", calls = ""
+  for number in 1..=size {
+    her = Woman { number, of: size }
+    var outer: List<Walk> = [walks[2]]
+    outer.append(inner_manner.spell_out(walks[..2], her))
+    outer.push(walks[3])
+    spelled_out = outer_manner.spell_out(outer, her)
+    starts += "G{number}, walk to {start_for(spelled_out)}.\n"
+    calls += "G{number}, {spelled_out.map(walk => walk.words()).join(", ")}.\n"
+  }
+
+  call = "{if size > 1 { "All" } else { "G1" }}, follow the outer {outer_manner.words()}."
+  expect journeys(size, "{routes}\n{starts}{call}") == journeys(size, starts + calls)
 }
 
 test "routes inside routes, in any manner, go where their walks would if they were spelled out" (
   legs: [(Few, Way, Few, Way); 4],
   inner_manner: Manner,
   outer_manner: Manner,
+  size: Company,
 ) {
-  check_routes(legs, inner_manner, outer_manner)
+  check_routes(legs, inner_manner, outer_manner, size)
 }
 
 test "so does the longest of them" {
@@ -140,7 +170,9 @@ test "so does the longest of them" {
     is_growing: true,
     is_mirrored: false,
     is_upside_down: false,
+    is_fanning_out: each(false, true),
+    is_in_pairs: each(false, true),
   }
 
-  check_routes([(3, :southeast, 3, :southeast); 4], manner, manner)
+  check_routes([(3, :southeast, 3, :southeast); 4], manner, manner, each(1, 2, 4, 8))
 }

@@ -167,6 +167,18 @@ test "a mistake in a route is explained" {
       "Teach hop:\n\tCome home.\nIna, follow hop, turning left, veering right.",
       "7: This errand says twice how to turn.",
     ),
+    (
+      "Teach hop:\n\tCome home.\nIna, follow hop, in pairs, fanning out, in pairs.",
+      "7: This errand says twice to go in pairs.",
+    ),
+    (
+      "Teach hop:\n\tCome home.\nIna, follow hop, fanning out, fanning out.",
+      "7: This errand says twice to fan out.",
+    ),
+    (
+      "Teach hop:\n\tCome home.\nIna, follow hop, in threes.",
+      `7: I expected "pairs", but found "threes".`,
+    ),
   )
   expect complaint(household + source) == expected
 }
