@@ -1,8 +1,9 @@
 // A slow model of a whole evening, written from README.md. It makes up programs with any yard and
-// storm, stacks of woven mats and slanting walks, and shares no code with the program but the
-// streaks.
+// storm, stacks of woven mats, companies and slanting walks, and shares no code with the program
+// but the streaks.
 import ./evening
 import ./ground { Tile }
+import ./mosaic
 import ./script
 import ./shelters
 
@@ -19,6 +20,28 @@ const compass = [
   ("west", (-1, 0)),
   ("northwest", (-1, -1)),
 ]
+
+// These can be called: each of the three women alone, and each company of them in each order.
+const parties: List<List<Int>> = [
+  [0],
+  [1],
+  [2],
+  [0, 1],
+  [1, 0],
+  [0, 2],
+  [2, 0],
+  [1, 2],
+  [2, 1],
+  [0, 1, 2],
+  [0, 2, 1],
+  [1, 0, 2],
+  [1, 2, 0],
+  [2, 0, 1],
+  [2, 1, 0],
+]
+
+// A woman is G1, and a company G1-G3.
+fn name(party: [Int]) -> Text { party.map(who => "G{who + 1}").join("-") }
 
 // A Pick is wrapped round to fit whatever it chooses from.
 type Pick = Int where 0 <= it <= 23
@@ -45,10 +68,12 @@ type Errand =
   | unroll
   | wait(Few)
   | wait_until(Pick)
+  | wait_for_each_other
+  | set_off(Few)
   | come_home
 
-// Each lift is a beat and a line.
-data Rug { strands: List<Spot>, middle: Spot, height: Int, lifts: List<(Int, Int)> = [] }
+// Each lift is a beat, a line and a woman.
+data Rug { strands: List<Spot>, middle: Spot, height: Int, lifts: List<(Int, Int, Int)> = [] }
 
 // `shadows` has the tiles that her mat sheltered in each beat so far, so its size is her time.
 data Walker {
@@ -60,33 +85,43 @@ data Walker {
   shadows: List<List<Spot>> = [],
 }
 
+// `written_out` is the same evening with no company or stack: each woman has her own mats, errands
+// and waits.
 data Model {
   setting: Setting,
   lines: List<Text> = [],
+  written_out: List<Text> = [],
   rugs: List<Rug> = [],
   walkers: List<Walker> = [],
 }
 
-data Impossible { line: Int }
+data Impossible { line: Int, who: Int }
 
 fn Model.new(setting: Setting) -> Model {
   var model = Model { setting }
   crossing = if setting.crossing == 0 { "" } else { ", crossing in {setting.crossing} beats" }
-  model.lines.push("The yard is {setting.columns} by {setting.rows}.")
-  model.lines.push("The storm comes from the {compass[setting.from % 8].0}{crossing}.")
+  model.say("The yard is {setting.columns} by {setting.rows}.")
+  model.say("The storm comes from the {compass[setting.from % 8].0}{crossing}.")
   for (column, row, pattern) in setting.mats { model.spread(model.spot(column, row), pattern) }
 
   edge =
     model.spots().filter(((x, y)) => x == 1 or y == 1 or x == setting.columns or y == setting.rows)
   for i, (place, pace) in setting.grandmothers {
     door = edge[place % edge.size]
-    model.lines.push(
-      "Grandmother G{i + 1} comes out at {door.0},{door.1}, and takes {pace} beats a step."
-    )
+    model.say("Grandmother G{i + 1} comes out at {door.0},{door.1}, and takes {pace} beats a step.")
     model.walkers.push(Walker { door, pace, at: door })
   }
 
+  for party in parties[3..] {
+    model.lines.push("Gather {name(party).replace("-", ", ")} as {name(party)}.")
+  }
+
   model
+}
+
+fn Model.say(edit self, line: Str) {
+  @lines.push(line)
+  @written_out.push(line)
 }
 
 fn Model.spot(self, column: Int, row: Int) -> Spot {
@@ -108,18 +143,52 @@ fn Model.spread(edit self, center: Spot, pattern: [Bool]) {
   height = @setting.heights[@rugs.size]
   @rugs.push(Rug { strands, middle, height })
 
-  @lines.push("Weave w{@rugs.size}:")
+  @say("Weave w{@rugs.size}:")
   for row in square.chunks(3) {
-    @lines.push("  " + row.map(it => if strands.has(it) { "x" } else { "." }).join(""))
+    @say("  " + row.map(it => if strands.has(it) { "x" } else { "." }).join(""))
   }
 
   stacked = if height == 1 { "" } else { ", stacked {height} high" }
   @lines.push("Spread m{@rugs.size}, shaped like w{@rugs.size}, at {center.0},{center.1}{stacked}.")
+  for layer in 0..height {
+    @written_out.push(
+      "Spread m{@rugs.size}-{layer}, shaped like w{@rugs.size}, at {center.0},{center.1}."
+    )
+  }
 }
 
 // Adds a call to the program, and then lives through it.
-fn Model.call(edit self, who: Int, errand: Errand) {
-  @lines.push("G{who + 1}, {@words(errand)}!")
+fn Model.call(edit self, party: [Int], errand: Errand) {
+  @lines.push("{name(party)}, {@words(errand)}!")
+  if errand is :wait_for_each_other | :set_off(_) {
+    @meet(party)
+    if errand is :set_off(beats) {
+      for first in 1..party.size {
+        for who in party[first..] { @do_alone(who, :wait(beats)) }
+      }
+    }
+  } else {
+    for who in party { @do_alone(who, errand) }
+  }
+}
+
+// Whoever is ahead of another waits, a beat at a time.
+fn Model.meet(edit self, party: [Int]) {
+  for who in party {
+    while party.any(other => @walkers[who].shadows.size < @walkers[other].shadows.size) {
+      @do_alone(who, :wait(1))
+    }
+  }
+}
+
+fn Model.do_alone(edit self, who: Int, errand: Errand) {
+  var words = @words(errand)
+  for i, rug in @rugs {
+    words = words.replace("m{i + 1}", "m{i + 1}-{rug.lifts.size}")
+  }
+
+  @written_out.push("G{who + 1}, {words}!")
+
   (at, now) = (@walkers[who].at, @walkers[who].shadows.size)
   match errand {
     :walk(way, steps) => {
@@ -139,14 +208,15 @@ fn Model.call(edit self, who: Int, errand: Errand) {
       @come_home(who)
     }
     :roll_up | :unroll => {
-      @insist(not @walkers[who].held.is_empty())
+      @insist(who, not @walkers[who].held.is_empty())
       @walkers[who].is_overhead = errand is :unroll
     }
     :wait(beats) => @stand(who, beats)
     :wait_until(beat) => {
-      @insist(beat + 1 >= now)
+      @insist(who, beat + 1 >= now)
       @stand(who, beat + 1 - now)
     }
+    :wait_for_each_other | :set_off(_) => panic("these are done together")
     :come_home => @come_home(who)
   }
 }
@@ -163,6 +233,8 @@ fn Model.words(self, errand: Errand) -> Text {
     :unroll => "unroll it"
     :wait(beats) => "wait {beats} beats"
     :wait_until(beat) => "wait until beat {beat + 1}"
+    :wait_for_each_other => "wait for each other"
+    :set_off(beats) => "set off {beats} beats apart"
     :come_home => "come home"
   }
 }
@@ -171,8 +243,8 @@ fn Model.strand(self, mat: Int, pick: Int) -> Spot {
   @rugs[mat - 1].strands[pick % @rugs[mat - 1].strands.size]
 }
 
-fn Model.insist(self, is_possible: Bool) {
-  if not is_possible { fail Impossible { line: @lines.size } }
+fn Model.insist(self, who: Int, is_possible: Bool) {
+  if not is_possible { fail Impossible { line: @lines.size, who } }
 }
 
 fn Model.stand(edit self, who: Int, beats: Int) {
@@ -186,7 +258,7 @@ fn Model.stand(edit self, who: Int, beats: Int) {
 
 // After each step, she's on the tile that's nearest to the straight line.
 fn Model.walk(edit self, who: Int, goal: Spot) {
-  @insist(@spots().has(goal))
+  @insist(who, @spots().has(goal))
   start = @walkers[who].at
   (east, south) = (goal.0 - start.0, goal.1 - start.1)
   steps = max(east.abs(), south.abs())
@@ -203,10 +275,12 @@ fn rounded(top: Int, bottom: Int) -> Int {
 
 fn Model.lift(edit self, who: Int, mat: Int) {
   (at, now) = (@walkers[who].at, @walkers[who].shadows.size)
-  @insist(@walkers[who].held.is_empty() and @rugs[mat - 1].strands.has(at))
+  @insist(who, @walkers[who].held.is_empty() and @rugs[mat - 1].strands.has(at))
   edit rug = @rugs[mat - 1]
-  rug.lifts.push((now, @lines.size))
-  if rug.lifts.size > rug.height { fail Impossible { line: rug.lifts.sorted()[rug.height].1 } }
+  rug.lifts.push((now, @lines.size, who))
+  if rug.lifts.sorted_by(lift => lift.0).get(rug.height) is some((_, line, latest)) {
+    fail Impossible { line, who: latest }
+  }
 
   @walkers[who].held = @rugs[mat - 1].strands.map(((x, y)) => (x - at.0, y - at.1))
   @walkers[who].is_overhead = true
@@ -227,7 +301,7 @@ fn Model.wet_beats(self, spot: Spot) -> Int {
   var wet = 0
   for beat in arrival..(@walkers.map(her => her.shadows.size).max() else 0) {
     is_covered = @rugs.any(
-      rug => rug.strands.has(spot) and rug.lifts.count(((lift, _)) => lift <= beat) < rug.height
+      rug => rug.strands.has(spot) and rug.lifts.count(lift => lift.0 <= beat) < rug.height
     ) or @walkers.any(her => her.shadows.get(beat)?.has(spot) == true)
     if not is_covered { wet += 1 }
   }
@@ -235,48 +309,57 @@ fn Model.wet_beats(self, spot: Spot) -> Int {
   wet
 }
 
-fn blamed_line(model: Model) -> Int? {
+// Returns the line that's blamed, and the explanation's first word.
+fn blame(model: Model) -> (Int, Text)? {
   plan = script.read(model.lines.join("\n"))
-  _ = evening.pass(plan) catch mistake { return mistake.line }
+  _ = evening.pass(plan) catch mistake { return (mistake.line, mistake.explanation.cut(' ').0) }
   none
 }
 
-// Keeps each call that's possible, and checks that the program blames the right line for the rest.
-fn Model.try_call(edit self, who: Int, errand: Errand) {
+// Keeps each call that's possible, and checks that the program blames the right line and woman for
+// the rest.
+fn Model.try_call(edit self, party: [Int], errand: Errand) {
   var tried = copy self
-  tried.call(who, errand) catch impossible {
-    expect blamed_line(tried) == impossible.line
+  tried.call(party, errand) catch impossible {
+    expect blame(tried) == (impossible.line, name([impossible.who]))
     return
   }
 
   self = tried
 }
 
-fn check_evening(setting: Setting, calls: [(Few, Errand)]) {
+fn check_evening(setting: Setting, calls: [(Pick, Errand)]) {
   var model = Model(setting)
-  for (who, errand) in calls { model.try_call(who - 1, errand) }
+  for (party, errand) in calls { model.try_call(parties[party % parties.size], errand) }
   for mat in 1..=3 {
     for _ in model.rugs[mat - 1].lifts.size..setting.heights[mat - 1] {
-      expect blamed_line(model) == 2 + 5 * mat  // That's where it was spread.
-      model.call(mat - 1, :come_home)
-      model.call(mat - 1, :fetch(mat, true))
+      expect blame(model) == (2 + 5 * mat, "Nobody")  // That's where it was spread.
+      model.call([mat - 1], :come_home)
+      model.call([mat - 1], :fetch(mat, true))
     }
   }
 
   plan = script.read(model.lines.join("\n"))
   over = evening.pass(plan)
   for who in 0..3 { model.come_home(who) }
-  expect over.lifts.map(stack => stack.map(lift => (lift.beat, lift.by.line)))
+  expect over.lifts.map(stack => stack.map(lift => (lift.beat, lift.by.line, lift.by.grandmother)))
     == model.rugs.map(rug => rug.lifts)
   expect shelters.rainfall(plan, over).flat_map(row => copy row)
     == model.spots().map(((column, row)) => {
       model.wet_beats((column, row)) * plan.storm.drops(Tile { column, row })
     })
+
+  expect picture(model.lines) == picture(model.written_out)
+}
+
+fn picture(lines: [Text]) -> Text {
+  plan = script.read(lines.join("\n"))
+  mosaic.svg(shelters.rainfall(plan, evening.pass(plan)))
 }
 
 test "any evening gets the model's rain, and each impossible errand its own line" (
   setting: Setting,
-  calls: List<(Few, Errand)>,
+  calls: List<(Pick, Errand)>,
 ) {
   check_evening(setting, calls)
 }
@@ -298,16 +381,39 @@ test "woven mats that cross on slanting paths get the model's rain, in every sto
   }
 
   check_evening(setting, [
-    (1, :walk_and_lift(1, 2)),
-    (2, :walk_and_lift(2, 0)),
-    (1, :walk(3, 3)),
-    (3, :fetch(2, false)),
-    (2, :walk_to(6, 2)),
-    (1, :roll_up),
-    (1, :walk(7, 1)),
-    (1, :unroll),
-    (1, :wait_until(14)),
-    (1, :come_home),
-    (1, :fetch(3, true)),
+    (0, :walk_and_lift(1, 2)),
+    (1, :walk_and_lift(2, 0)),
+    (0, :walk(3, 3)),
+    (2, :fetch(2, false)),
+    (1, :walk_to(6, 2)),
+    (0, :roll_up),
+    (0, :walk(7, 1)),
+    (0, :unroll),
+    (0, :wait_until(14)),
+    (0, :come_home),
+    (0, :fetch(3, true)),
+  ])
+}
+
+test "companies that share a woman and a stack leave the picture that they would if written out" {
+  setting = Setting {
+    columns: 7,
+    rows: 7,
+    from: each(0..8),
+    crossing: 5,
+    mats: [(3, 3, [true; 9]), (1, 5, [true; 9]), (5, 1, [true; 9])],
+    heights: [3, 2, 1],
+    grandmothers: [(0, 1), (21, 2), (6, 3)],
+  }
+
+  (trio, pair) = (each(9..15), 6)
+  check_evening(setting, [
+    (trio, :walk_and_lift(1, 2)),
+    (trio, :set_off(2)),
+    (trio, :walk(5, 3)),
+    (pair, :wait_for_each_other),
+    (pair, :come_home),
+    (pair, :fetch(3, false)),  // This is one lift too many.
+    (pair, :fetch(2, true)),
   ])
 }
