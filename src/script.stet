@@ -48,6 +48,8 @@ pub fn read(source: [u8]) -> Script {
   finish(paragraphs[1])
 
   for edit paragraph in paragraphs[2..] {
+    invariant script.is_laid_out()
+
     if paragraph.head.eat("teach") {
       script.read_route(edit paragraph)
     } else if paragraph.head.eat("weave") {
@@ -70,6 +72,8 @@ fn finish(paragraph: Paragraph) {
 }
 
 fn Script.read_sentence(edit self, edit line: Line) {
+  claim if succeeds and (old self).is_laid_out() { @is_laid_out() }
+
   if line.eat("spread") {
     @read_mat(edit line)
   } else if line.eat("grandmother") {
@@ -153,6 +157,16 @@ fn read_door_and_pace(edit line: Line, yard: Yard, name: Str, verb: Str) -> Gran
 
 // Gather Ina, Oda and Tove as the weavers.
 fn Script.read_company(edit self, edit line: Line) {
+  // It has two or more women, and none of them twice.
+  claim if succeeds {
+    @companies.size == (old @companies).size + 1
+      and @companies.last() is some(women)
+      and women.size >= 2
+      and every i, her in women {
+        every j in 0..i { women[j] != her }
+      }
+  }
+
   // If a woman is called As, the "as" that ends the list is the one before the line's last word.
   is_as_a_name = @grandmother_names.find("as") is not none
   var company = Set<Int>()
