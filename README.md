@@ -19,7 +19,8 @@ a bone-white shape, and one carried overhead trails a pale path.
     Oda, fetch the traveler overhead!
     Ina, wait until beat 200, then fetch the moon!
 
-That's examples/first.yard. Beside it are a moth, a spiral and a sleeper.
+That's examples/first.yard. Beside it are a moth, a spiral, a sleeper, and a flower that takes a
+company of sixteen.
 
 ## Running it
 

@@ -2,6 +2,7 @@
 import server/scenarios { CommandResult, check_all_or_nothing, read_file, run_command, write_file }
 
 const first: Str = embed "../examples/first.yard"
+const flower: Str = embed "../examples/flower.yard"
 
 fn with_tool(scene: fn()) {
   scenarios.run(main, autostart: false, files: [("dot.yard", dot), ("dot.svg", "older")], scene)
@@ -75,6 +76,15 @@ test "an early mat is faint, a carried one leaves a path, and the last is bone w
   expect open < "2c" and "2c" < early < "8e" and "2c" < path < "c3" and last > "f5"
 }
 
+test "the flower's petals and leaves show, though no mat was spread for them" {
+  colors = fills(draw(flower))
+  [open, petal, leaf, heart] = [(3, 70), (31, 17), (16, 79), (36, 35)].map(((column, row)) => {
+    colors[(row - 1) * 71 + column - 1]
+  }) else panic("there are four")
+
+  expect open < "2c" and petal > "48" and leaf > "2c" and heart > "f5"
+}
+
 test "the timetable lists the evening in order of time" with scenarios {
   with_tool(() => {
     expect run_command("--timetable", input: first) == CommandResult {
@@ -106,7 +116,7 @@ test "a pair's picture shows where they parted, waited and rolled their mats up"
     == ["121825 1e2c3e d2d2c4 1b2738 172130", "e0ddce 486375 9cabaa 859b9f 1b2738"]
 }
 
-// This has every kind of line, and every errand.
+// This has every kind of line and every errand, apart from those for stacks and companies.
 const sampler = """
   The yard is 12 by 9.
   The storm comes from the southwest, crossing in 5 beats.
