@@ -59,11 +59,13 @@ const any_errand =
 // The words that an errand can begin with.
 const verbs = ["fetch", "walk", "follow", "lift", "roll", "unroll", "wait", "set", "come"]
 
-// Some words that begin a sentence can also be names, since older programs may have used them so.
-// If someone is called `name`, an errand after it makes the line a call.
-fn Script.is_calling(self, name: Str, line: Line) -> Bool {
-  (@grandmother_names.find(name) else @company_names.find(name)) is not none
-    and verbs.any(verb => line.is_at(verb, 1))
+// Moves past a word that opens a sentence, but can also be a name, since older programs may have
+// used it so. If someone has that name, an errand after it makes the line a call.
+fn Script.eat_opening(self, edit line: Line, word: Str) -> Bool {
+  if not line.is_at(word) { return false }
+  is_a_name = (@grandmother_names.find(word) else @company_names.find(word)) is not none
+  is_a_call = is_a_name and verbs.any(verb => line.is_at(verb, 1))
+  not is_a_call and line.eat(word)
 }
 
 // Ina, walk to the moon, lift it, and come home!

@@ -78,9 +78,9 @@ fn Script.read_sentence(edit self, edit line: Line) {
     @read_mat(edit line)
   } else if line.eat("grandmother") {
     @read_grandmother(edit line)
-  } else if not @is_calling("grandmothers", line) and line.eat("grandmothers") {
+  } else if @eat_opening(edit line, "grandmothers") {
     @read_grandmothers(edit line)
-  } else if not @is_calling("gather", line) and line.eat("gather") {
+  } else if @eat_opening(edit line, "gather") {
     @read_company(edit line)
   } else if line.eat("yard") or line.eat("storm") {
     fail line.mistake("There's only one yard and one storm, and they come first.")
