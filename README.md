@@ -117,10 +117,11 @@ A route can hold any errands. After `follow` and its name, add any of these:
 | `growing` | The second repeat's walks are twice as long, the third's three times, and so on |
 
 ### Companies
+A long path only shows if many women carry mats along it, and one call can send them all.
 
     Grandmothers Ina, Oda, Tove and Edda come out at 30,60, and take 1 beat a step.
     Gather Ina, Oda, Tove and Edda as the weavers.
-    Weavers, fetch the petals!
+    Weavers, walk to the petals, set off 6 beats apart, lift it, and follow the bend, fanning out!
 
 `Grandmothers` introduces two or more who share a door and a pace. `Gather` names a company of two or
 more who have been introduced, in the order given, and none twice. A woman may be in several companies,
@@ -159,15 +160,20 @@ Proved:
 - A grandmother starts at her own door, stays in the yard, and moves only to a neighboring tile, in
   exactly the beats that her step takes. A walk that she finishes ends where it was aimed.
 - A mat only comes into her hands while she stands on it, and only leaves them at her door.
-- Each mat is lifted exactly once. While she holds it, it isn't on the ground, and nobody else ever
-  has it.
+- Each mat is lifted exactly once, so a stack is lifted just as many times as it's high. Whoever holds
+  one of its mats took it by a lift of her own. While she holds a single mat, it isn't on the ground,
+  and nobody else ever has it.
+- A company that's gathered has two or more women, and none of them twice.
 - The evening ends as the last grandmother comes in, with everyone at her door and empty-handed.
 - A single errand is refused just when it's impossible, or takes the evening past its million steps and
-  errands. The refusal has that errand's line, or for a mat that's lifted twice, the line of the later
-  lift.
+  errands. The refusal has that errand's line, or for one lift too many, the line of the latest of those
+  lifts. Fanning out is impossible just in a company that isn't of two, four or eight.
+- Given the beat at which the last of her company comes, and her place in it, a woman who waits for the
+  others or sets off apart stays on her tile, with her mat as it was, until just when her turn is due.
 - After the storm reaches a tile, the tile gets rain in exactly the beats in which no mat shelters it.
   A mat shelters the tiles under its strands until the beat at which she lifts it in her journey, and
-  after that, the tiles one step downwind of it for as long as she holds it overhead.
+  a stack until the last of its lifts. After that, a mat shelters the tiles one step downwind of it for
+  as long as she holds it overhead.
 - The storm's front moves evenly from the side that it comes from, and has reached every tile when its
   crossing is over. Each beat of rain brings a tile from 991 to 1,000 drops.
 - A tile that got more rain never has a paler shade, and if any rain fell, the wettest has the darkest.
@@ -181,16 +187,21 @@ The compiler checks that drawing uses no clock, file or source of chance, so a p
 same picture.
 
 Only tested:
-- Reading the language, the mats' shapes, and the wording of the explanations.
+- Reading the language, the mats' shapes and heights, and the wording of the explanations.
 - That a program with no mistake in it gets its picture, and that `-o` never overwrites the program.
 - Which line is blamed for a mistake in reading or a mat that nobody fetches, and that each errand is
-  given the line that it's written on. A sample program is damaged a word at a time, and has to be
-  drawn or to blame exactly the line that's expected.
+  given the line that it's written on. A sample program without companies is damaged a word at a time,
+  and has to be drawn or to blame exactly the line that's expected.
 - That each errand does what its words say, in its turn, and how routes are repeated, mirrored, turned,
   grown and nested. That includes where a walk by the compass is aimed, and that a walk is straight.
   Generated programs without routes are compared with a beat-by-beat model, in all eight storms, with
-  woven mats, slanting walks and impossible errands. Generated routes are compared with their walks,
-  spelled out.
+  stacks of woven mats, slanting walks and impossible errands. Generated routes are compared with their
+  walks, spelled out.
+- That a call reaches each woman of a company in her place and at the right beat, which woman an
+  explanation names, and how routes are fanned out and paired. The model's programs call companies too,
+  and each has to leave the same picture as it does with every woman's mats, errands and waits written
+  out. The generated routes are followed by one, two, four or eight women.
+- That the four examples from before there were companies keep their pictures and timetables.
 - That the streaks run with the wind.
 - Handing the rainfall on to be shaded, turning shades into colors and SVG, and the timetable. All 256
   colors are tested to be in order.
