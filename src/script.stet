@@ -48,8 +48,6 @@ pub fn read(source: [u8]) -> Script {
   finish(paragraphs[1])
 
   for edit paragraph in paragraphs[2..] {
-    invariant script.is_laid_out()
-
     if paragraph.head.eat("teach") {
       script.read_route(edit paragraph)
     } else if paragraph.head.eat("weave") {
