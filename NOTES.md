@@ -14,7 +14,8 @@ None.
 7. The same program always makes the same picture.
 8. A company leaves exactly the picture that its women would leave if each had her own mat, errands
    and waits written out.
-9. A program that was drawn before there were companies gives the same picture and timetable.
+9. A program that an earlier version drew gives the same picture and timetable.
+10. A mat that's fetched at beat N is lifted at exactly beat N.
 
 ## Other rules
 - A mat that nobody fetches is refused, at the line that spread it. So is what's left of a stack, and
@@ -25,7 +26,8 @@ None.
 - A yard has at most 1,000 tiles a side, a stack at most 1,000 mats, and a number is at most a million.
   Routes nest fewer than 200 deep. Nothing limits the mats' total area.
 - An evening has at most a million steps and errands, and each woman of a company counts her own. The
-  walk home that nobody asked for isn't counted.
+  walk home that nobody asked for isn't counted. A fetch at a beat counts as a wait and a fetch, even
+  if she has to set out at once.
 - `1,000` isn't a number, since a comma parts two numbers, as in the tile `1,100`.
 - The rain stops when the last grandmother finishes her errands and is home. A wait counts as an
   errand, even at her door.
@@ -44,7 +46,7 @@ None.
 - A mat covers the tiles whose centers are inside its shape, so a curved one can be a little narrower
   than its size. A square, round or leaf mat always covers the line from tip to tip.
 - Errands are checked as written, each for the whole company in order before the next. A `fetch` is
-  one errand, and a route's errands are taken one at a time, like a call's.
+  one errand, with or without a beat, and a route's errands are taken one at a time, like a call's.
 - If a mat or a stack is lifted once too often, the latest lift in time is refused. In a tie, it's the
   one that's checked later. Lifts that would be checked after the first one too many aren't looked at.
 - In one beat, the timetable lists the lifts in the order that the mats were spread, and one stack's in
@@ -59,6 +61,10 @@ None.
 - In `lift it`, `fetch it` and `walk to it`, "it" is the mat that the same line named last.
 - To walk to a mat is to walk to where its middle was spread, even if it has been lifted since.
 - It's impossible to wait until a beat that has passed.
+- It's impossible to fetch a mat at a beat by which she can't come to its middle, even if she could
+  reach its edge. The explanation gives the soonest beat that she could. That's checked before whether
+  her hands are free, or the mat is still there.
+- A fetch's beat is the same in every repeat of a route, whatever its manner.
 - Mirroring, turning and growing change walks by direction. Named tiles and mats stay where they are.
   A route is turned first and mirrored afterward, so `facing east, mirrored` faces west.
 - Only the first mistake is reported. The whole program is read before any errand is done, so a line
