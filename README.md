@@ -201,7 +201,7 @@ Only tested:
   explanation names, and how routes are fanned out and paired. The model's programs call companies too,
   and each has to leave the same picture as it does with every woman's mats, errands and waits written
   out. The generated routes are followed by one, two, four or eight women.
-- That the four examples from before there were companies keep their pictures and timetables.
+- That the five examples keep their pictures and timetables as the language grows.
 - That the streaks run with the wind.
 - Handing the rainfall on to be shaded, turning shades into colors and SVG, and the timetable. All 256
   colors are tested to be in order.
