@@ -98,6 +98,7 @@ done.
 |-|-|
 | `fetch the moon` | Walks to it, lifts it, rolls it up and comes home |
 | `fetch the moon overhead` | The same, but holds it over her head all the way |
+| `fetch the moon at beat 300`, `fetch it overhead at beat 300` | Stays where she is, and then sets out so as to lift it at just that beat |
 | `walk 5 north`, `walk 5 north by 2 east` | Walks in one straight line |
 | `walk to 10,12`, `walk to the moon` | Walks straight to a tile, or to the middle of a mat |
 | `lift the moon`, `lift it` | Lifts overhead a mat that she's standing on |
@@ -105,6 +106,12 @@ done.
 | `wait 10 beats`, `wait until beat 200` | Stays where she is |
 | `come home` | Walks to her door, and puts her mat indoors |
 | `follow the bend` | Does the errands of a route |
+
+A mat's shade depends on when it's lifted, so any `fetch` may end with `at beat` and a number from 1 to
+a million. That counts from the start of the evening, as in `wait until`. She comes to the mat's middle
+at just that beat, wherever it lies and whatever her pace, and her later errands follow once she's home.
+If she can't be there in time, the explanation gives the soonest beat that she could. No other errand
+takes `at beat`.
 
 A route can hold any errands. After `follow` and its name, add any of these:
 
@@ -130,7 +137,11 @@ and can still be called alone. A company can't share its name with another, or w
 A call to a company gives each woman all its errands, after her earlier ones. Errands are checked as
 written, each one for the whole company in order before the next. That order settles ties, and which
 mistake is reported. An explanation names the woman. Everyone's steps and errands count toward the
-million that an evening has room for.
+million that an evening has room for, where a fetch at a beat counts as a wait and a fetch.
+
+    Weavers, fetch the petals overhead at beat 120!
+
+Here each woman sets out in her own time, and they all lift at beat 120.
 
 A woman waits for the others only where she's told to, by one of two errands. Routes can hold them too.
 

@@ -19,7 +19,8 @@ pub type Act =
   | unroll
   | wait(beats: Int)
   | wait_until(beat: Int)
-  | set_off(beats_apart: Int)  // once the whole company has come to this errand
+  | wait_to_reach(mat: Int, beat: Int)  // until a walk to the mat would end just at that beat
+  | set_off(beats_apart: Int)           // once the whole company has come to this errand
   | come_home
   | follow(route: Int, Manner)
 
@@ -105,8 +106,7 @@ fn Script.read_errands(self, edit line: Line) -> List<Errand> {
 fn Script.read_acts(self, edit line: Line, edit last_mat: Int?) -> List<Act> {
   if line.eat("fetch") {
     mat = @read_mat_name(edit line, edit last_mat)
-    if line.eat("overhead") { return [:walk_to_mat(mat), :lift(mat), :come_home] }
-    return [:walk_to_mat(mat), :lift(mat), :roll_up, :come_home]
+    return read_fetch(edit line, mat)
   }
 
   if line.eat("walk to") {
@@ -128,11 +128,7 @@ fn Script.read_acts(self, edit line: Line, edit last_mat: Int?) -> List<Act> {
   if line.eat("roll it up") { return [:roll_up] }
   if line.eat("unroll it") { return [:unroll] }
   if line.eat("come home") { return [:come_home] }
-  if line.eat("wait until") {
-    line.demand("beat")
-    return [:wait_until(line.read_number("a beat"))]
-  }
-
+  if line.eat("wait until") { return [:wait_until(read_which_beat(edit line))] }
   if line.eat("wait for") {
     line.demand("each other")
     return [:set_off(0)]
@@ -146,6 +142,27 @@ fn Script.read_acts(self, edit line: Line, edit last_mat: Int?) -> List<Act> {
 
   if line.eat("wait") { return [:wait(read_beats(edit line))] }
   fail line.lacks(any_errand)
+}
+
+// overhead at beat 120
+fn read_fetch(edit line: Line, mat: Int) -> List<Act> {
+  var acts: List<Act> = if line.eat("overhead") {
+    [:walk_to_mat(mat), :lift(mat), :come_home]
+  } else {
+    [:walk_to_mat(mat), :lift(mat), :roll_up, :come_home]
+  }
+
+  if line.eat("at") {
+    acts.insert(0, :wait_to_reach(mat, read_which_beat(edit line)))
+  }
+
+  acts
+}
+
+// beat 300
+fn read_which_beat(edit line: Line) -> Int {
+  line.demand("beat")
+  line.read_number("a beat")
 }
 
 // "It" is the mat that the line named last.

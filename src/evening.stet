@@ -265,6 +265,7 @@ fn Chores.perform(edit self, doing: Doing, act: Act, place: Place, all_come: Int
     :unroll => her.hold(true)
     :wait(beats) => her.wait_until(her.now().beat + beats)
     :wait_until(beat) => her.wait_until(beat)
+    :wait_to_reach(mat, beat) => her.wait_to_reach(mat, beat)
     :set_off(apart) => her.wait_until(all_come + place.rank * apart)
     :come_home => her.come_home()
     // The route's own errands come next.
@@ -303,6 +304,7 @@ spec fn is_possible(
     :roll_up | :unroll => now.load is not none
     :wait(beats) => beats >= 0
     :wait_until(beat) => beat >= now.beat
+    :wait_to_reach(mat, beat) => beat >= arrival(her, mat)
     :set_off(apart) => all_come + place.rank * apart >= now.beat
     :come_home => true
     :follow(_, manner) => not manner.is_fanning_out or [1, 2, 4, 8].has(place.company_size)
@@ -319,6 +321,11 @@ spec fn effort_of(act: Act, route_bearing: Bearing, her: Journey) -> Int {
     :come_home => here.offset_to(her.door).steps() + 1
     else => 1
   }
+}
+
+// Returns the beat at which she'd come to the mat's middle, if she set out now.
+spec fn arrival(her: Journey, mat: Int) -> Int {
+  her.now().beat + her.now().tile.offset_to(her.mats[mat].middle).steps() * her.pace
 }
 
 spec fn can_lift(her: Journey, mat: Int) -> Bool {
@@ -388,6 +395,8 @@ fn explain(plan: Script, obstacle: Obstacle, her: Journey) -> Text {
     :arms_full(held) => "can't lift a mat while she's carrying the {plan.mat_names.name(held)}"
     :empty_handed => "has no mat in her hands"
     :too_late(beat) => "can't wait until beat {beat}, because it's already beat {now.beat}"
+    :too_far(mat, beat, soonest) => "can't fetch the {plan.mat_names.name(mat)} at beat {beat}, "
+      + "because she can't reach its middle until beat {soonest}"
     :cannot_fan_out(company_size) =>
       "can't fan out in a company of {company_size}. That takes two, four or eight women"
   }

@@ -18,6 +18,7 @@ pub type Obstacle =
   | arms_full(held: Int)
   | empty_handed
   | too_late(beat: Int)
+  | too_far(mat: Int, beat: Int, soonest: Int)
   | cannot_fan_out(company_size: Int)
 
 pub type Journey {
@@ -145,6 +146,16 @@ pub fn Journey.wait_until(edit self, beat: Int) {
   now = @now()
   if beat < now.beat { fail Obstacle.too_late(beat) }
   @stances.push(Stance { ..now, beat })
+}
+
+// Stays where she is until it's time to set out, if she's to come to the mat's middle at `beat`.
+pub fn Journey.wait_to_reach(edit self, mat: Int, beat: Int) {
+  require 0 <= mat < @mats.size
+
+  now = @now()
+  soonest = now.beat + now.tile.offset_to(@mats[mat].middle).steps() * @pace
+  if beat < soonest { fail Obstacle.too_far(mat, beat, soonest) }
+  @stances.push(Stance { ..now, beat: now.beat + (beat - soonest) })
 }
 
 // Lifts the mat overhead. The caller has to know that it's still on the ground.

@@ -124,6 +124,39 @@ test "to fetch a mat is to walk to it, lift it and come home" {
   expect acts("Ina, fetch the moon overhead!") == [:walk_to_mat(0), :lift(0), :come_home]
 }
 
+test "to fetch a mat at a beat is to wait, and then fetch it" {
+  fetch = each("fetch the moon", "fetch the moon overhead")
+  beat = each(1, 1_000_000)
+  expect acts("Ina, {fetch} at beat {beat}!") == [:wait_to_reach(0, beat)] + acts("Ina, {fetch}!")
+}
+
+test "a mat can be called At or Beat" {
+  name = each("at", "beat")
+  spread = "Spread {name} opposite the moon.\n"
+  fetch: List<Act> = [:walk_to_mat(1), :lift(1), :roll_up, :come_home]
+  expect acts(spread + "Ina, fetch {name}!") == fetch
+  expect acts(spread + "Ina, fetch {name} at beat 9!") == [:wait_to_reach(1, 9)] + fetch
+}
+
+test "a mistake in a fetch's beat is explained" {
+  (ending, expected) = each(
+    ("at 300", `"beat", but found "300"`),
+    ("at beat", "a beat from 1 to 1000000, but the line ended"),
+    ("at beat 0", `a beat from 1 to 1000000, but found "0"`),
+    ("at beat 1000001", `a beat from 1 to 1000000, but found "1000001"`),
+    ("at beat 9 overhead", "{any_errand}, but found \"overhead\""),
+    ("at beat 9, at beat 9", "{any_errand}, but found \"at\""),
+  )
+  expect complaint(household + "Ina, fetch the moon {ending}!") == "5: I expected {expected}."
+}
+
+test "no other errand takes a beat" {
+  errand = each(sample_errands.filter(it => not it.starts_with("fetch")))
+  expect complaint(
+    household + "Teach the hop:\n  Walk 1 east.\nIna, {each(errand, "walk to the moon")} at beat 9!"
+  ) == "7: I expected {any_errand}, but found \"at\"."
+}
+
 test "a call may end in a question mark" {
   expect acts("Ina, please fetch the moon?") == acts("Ina, fetch the moon!")
 }
