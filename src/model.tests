@@ -47,6 +47,7 @@ fn name(party: [Int]) -> Text { party.map(who => "G{who + 1}").join("-") }
 type Pick = Int where 0 <= it <= 23
 type Few = Int where 1 <= it <= 3
 type Span = Int where 1 <= it <= 7
+type Beat = Int where 1 <= it <= 60
 
 data Setting {
   columns: Span,
@@ -64,6 +65,7 @@ type Errand =
   | walk_and_lift(mat: Few, strand: Pick)
   | lift(mat: Few)
   | fetch(mat: Few, is_overhead: Bool)
+  | fetch_at(mat: Few, is_overhead: Bool, Beat)
   | roll_up
   | unroll
   | wait(Few)
@@ -85,8 +87,8 @@ data Walker {
   shadows: List<List<Spot>> = [],
 }
 
-// `written_out` is the same evening with no company or stack: each woman has her own mats, errands
-// and waits.
+// `written_out` is the same evening with no company, stack or fetch at a beat: each woman has her
+// own mats, errands and waits.
 data Model {
   setting: Setting,
   lines: List<Text> = [],
@@ -167,6 +169,12 @@ fn Model.call(edit self, party: [Int], errand: Errand) {
         for who in party[first..] { @do_alone(who, :wait(beats)) }
       }
     }
+  } else if errand is :fetch_at(mat, is_overhead, beat) {
+    for who in party {
+      while @rehearse_arrival(who, mat) < beat { @do_alone(who, :wait(1)) }
+      @insist(who, @rehearse_arrival(who, mat) == beat)
+      @do_alone(who, :fetch(mat, is_overhead))
+    }
   } else {
     for who in party { @do_alone(who, errand) }
   }
@@ -179,6 +187,13 @@ fn Model.meet(edit self, party: [Int]) {
       @do_alone(who, :wait(1))
     }
   }
+}
+
+// Walks a copy of her to the mat's middle, and returns the beat at which it gets there.
+fn Model.rehearse_arrival(self, who: Int, mat: Int) -> Int {
+  var rehearsal = Model { setting: @setting, walkers: [@walkers[who]] }
+  rehearsal.walk(0, @rugs[mat - 1].middle)
+  rehearsal.walkers[0].shadows.size
 }
 
 fn Model.do_alone(edit self, who: Int, errand: Errand) {
@@ -216,7 +231,7 @@ fn Model.do_alone(edit self, who: Int, errand: Errand) {
       @insist(who, beat + 1 >= now)
       @stand(who, beat + 1 - now)
     }
-    :wait_for_each_other | :set_off(_) => panic("these are done together")
+    :wait_for_each_other | :set_off(_) | :fetch_at(_, _, _) => panic("`call` writes these out")
     :come_home => @come_home(who)
   }
 }
@@ -229,6 +244,7 @@ fn Model.words(self, errand: Errand) -> Text {
       "walk to {@strand(mat, strand).0},{@strand(mat, strand).1}, and lift m{mat}"
     :lift(mat) => "lift m{mat}"
     :fetch(mat, is_overhead) => if is_overhead { "fetch m{mat} overhead" } else { "fetch m{mat}" }
+    :fetch_at(mat, is_overhead, beat) => "{@words(:fetch(mat, is_overhead))} at beat {beat}"
     :roll_up => "roll it up"
     :unroll => "unroll it"
     :wait(beats) => "wait {beats} beats"
@@ -415,5 +431,26 @@ test "companies that share a woman and a stack leave the picture that they would
     (pair, :come_home),
     (pair, :fetch(3, false)),  // This is one lift too many.
     (pair, :fetch(2, true)),
+  ])
+}
+
+test "a company that fetches at a beat leaves the picture that it would with its waits written out" {
+  setting = Setting {
+    columns: 7,
+    rows: 7,
+    from: 3,
+    crossing: 5,
+    mats: [(3, 3, [true; 9]), (1, 5, [true; 9]), (5, 1, [true; 9])],
+    heights: [3, 2, 1],
+    grandmothers: [(0, 1), (21, 2), (6, 3)],
+  }
+
+  // The three can come to the first mat by beats 3, 6 and 9.
+  (trio, pair) = (each(9..15), 6)
+  check_evening(setting, [
+    (trio, :fetch_at(1, true, each(2, 5, 8, 9, 10))),
+    (pair, :fetch_at(3, false, 45)),  // This is one lift too many.
+    (pair, :walk_to(6, 0)),
+    (pair, :fetch_at(2, each(true, false), 60)),
   ])
 }
