@@ -201,8 +201,8 @@ Only tested:
 - Reading the language, the mats' shapes and heights, and the wording of the explanations.
 - That a program with no mistake in it gets its picture, and that `-o` never overwrites the program.
 - Which line is blamed for a mistake in reading or a mat that nobody fetches, and that each errand is
-  given the line that it's written on. A sample program without companies is damaged a word at a time,
-  and has to be drawn or to blame exactly the line that's expected.
+  given the line that it's written on. A sample program with every kind of line and errand is damaged a
+  word at a time, and has to be drawn or to blame exactly the line that's expected.
 - That each errand does what its words say, in its turn, and how routes are repeated, mirrored, turned,
   grown and nested. That includes where a walk by the compass is aimed, and that a walk is straight.
   Generated programs without routes are compared with a beat-by-beat model, in all eight storms, with

@@ -116,7 +116,7 @@ test "a pair's picture shows where they parted, waited and rolled their mats up"
     == ["121825 1e2c3e d2d2c4 1b2738 172130", "e0ddce 486375 9cabaa 859b9f 1b2738"]
 }
 
-// This has every kind of line and every errand, apart from those for stacks and companies.
+// This has every kind of line and every errand.
 const sampler = """
   The yard is 12 by 9.
   The storm comes from the southwest, crossing in 5 beats.
@@ -132,7 +132,22 @@ const sampler = """
   Ina, walk to the moon, lift it, follow the hop 2 times, facing east, veering right, growing.
   Ina, roll it up, walk to 6,5, unroll it, follow the hop mirrored, upside down, and come home.
   Ina, fetch the reed overhead, wait until beat 90, fetch the twin, and fetch the veil!
+  Spread the petals, square, 2 by 3, at 7,5, stacked 2 high.
+  Spread the sepals, a leaf, 1 wide, from 9,4 to 11,4, stacked 4 high.
+  Grandmothers Oda and Tove come out at 7,9, and take 3 beats a step.
+  Gather Tove and Oda as the weavers.
+  Weavers, walk to the petals, fetch it overhead at beat 40, and set off 6 beats apart.
+  Weavers, walk 4 north, wait for each other, follow the hop, turning left, fanning out, in pairs.
+  Weavers, fetch the sepals at beat 120, and fetch the sepals!
   """
+
+test "the sampler has every kind of errand, even one that's added later" (act: script.Act) {
+  plan = script.read(sampler)
+  errands = plan.calls.flat_map(call => call.errands) + plan.routes.flat_map(route => copy route)
+  expect errands.any(errand => errand.acts.any(sample => kind_of(sample) == kind_of(act)))
+}
+
+fn kind_of(act: script.Act) -> Text { "{act}".cut('(').0 }
 
 test "capitals don't change the picture" {
   expect draw(each(sampler.upper_ascii(), sampler.lower_ascii())) == draw(sampler)
@@ -154,32 +169,44 @@ type Fate = drawn | blames_that_line | blames_the_next_line | blames(Int)
 // The damaged line is the one to blame, except in these cases. `before` is the word before.
 table fate(before: Str, word: Str, replacement: Str) -> Fate {
   // It's still a good program.
-  _                               | "The" or "the" or "a" or "and" | ""                                      => :drawn
-  ""                              | "The"                          | "\n"                                    => :drawn
-  "east,"                         | "and"                          | "\n"                                    => :drawn
-  "in"                            | "5"                            | "1" or "1000000"                        => :drawn
-  "by"                            | "3,"                           | "1"                                     => :drawn
-  "crescent," or "takes" or "hop" | "2"                            | "1"                                     => :drawn
-  "beat"                          | "90,"                          | "1000000"                               => :drawn
-  _                               | "moon," or "6,5,"              | "moon"                                  => :drawn
-  "lift"                          | "it,"                          | "it" or "moon"                          => :drawn
-  "unroll"                        | "it,"                          | "it"                                    => :drawn
-  _                               | "mirrored," or "overhead," or "growing.\nIna," | ""                      => :drawn
-  _                               | ""                             | "\n"                                    => :drawn
+  _                               | "The" or "the" or "a" or "and"         | ""                                 => :drawn
+  ""                              | "The"                                  | "\n"                               => :drawn
+  "east,"                         | "and"                                  | "\n"                               => :drawn
+  "in"                            | "5"                                    | "1" or "1000000"                   => :drawn
+  "by"                            | "3,"                                   | "1"                                => :drawn
+  "crescent," or "takes" or "hop" | "2"                                    | "1"                                => :drawn
+  "beat"                          | "90,"                                  | "1000000"                          => :drawn
+  _                               | "moon," or "6,5,"                      | "moon"                             => :drawn
+  "lift"                          | "it,"                                  | "it" or "moon"                     => :drawn
+  "Oda"                           | "and"                                  | "moon"                             => :drawn
+  "unroll"                        | "it,"                                  | "it"                               => :drawn
+  _                               | "mirrored," or "overhead," or "overhead" or "growing.\nIna," | ""           => :drawn
+  _                               | ""                                     | "\n"                               => :drawn
+  "square," or "take" or "off"    | _                                      | "1"                                => :drawn
+  "walk"                          | "4"                                    | "1"                                => :drawn
+  _                               | "sepals!"                              | "it"                               => :drawn
+  "beat"                          | "120,"                                 | "1000000"                          => :drawn
 
   // The line is cut after a whole sentence, so the mistake is what's left over.
   _                               | "crossing" or "woven" or "x.x\nSpread" or "Walk" or "wait" or "lift" | "\n" => :blames_the_next_line
-  _                               | "follow" or "facing" or "veering" or "growing.\nIna," or "unroll" | "\n" => :blames_the_next_line
-  _                               | "mirrored," or "upside" or "come" or "overhead," | "\n"                  => :blames_the_next_line
-  "north" or "hop" or "up," or "down," or "90," or "twin," | _     | "\n"                                    => :blames_the_next_line
-  "and"                           | "fetch"                        | "\n"                                    => :blames_the_next_line
+  _                               | "follow" or "facing" or "veering" or "growing.\nIna," or "unroll" | "\n"    => :blames_the_next_line
+  _                               | "mirrored," or "upside" or "overhead," | "\n"                               => :blames_the_next_line
+  "north" or "hop" or "up," or "down," or "90," or "twin," | _             | "\n"                               => :blames_the_next_line
+  "and" or "petals,"              | "come" or "fetch"                      | "\n"                               => :blames_the_next_line
+  _                               | "stacked" or "set" or "turning" or "fanning" or "overhead" | "\n"           => :blames_the_next_line
+  "overhead" or "sepals" or "40," or "out," or "120," | _                  | "\n"                               => :blames_the_next_line
 
   // The line makes sense, but another one no longer does.
-  "is"                            | "12"                           | "1"                                     => :blames(5)  // The moon is outside the yard.
-  _                               | "Ina"                          | "moon"                                  => :blames(12)  // There's no Ina to call.
-  "takes" or "wait"               | _                              | "1000000"                               => :blames(14)  // She's too late for beat 90.
-  "hop"                           | "2"                            | "1000000"                               => :blames(11)  // The route takes her past the fence.
-  _                               | _                              | _                                       => :blames_that_line
+  "is"                            | "12"                                   | "1"                                => :blames(5)  // The moon is outside the yard.
+  _                               | "Ina"                                  | "moon"                             => :blames(12)  // There's no Ina to call.
+  "takes" or "wait"               | "2" or "1"                             | "1000000"                          => :blames(14)  // She's too late for beat 90.
+  "hop"                           | "2"                                    | "1000000"                          => :blames(11)  // The route takes her past the fence.
+  _                               | "Oda" or "Tove"                        | "moon"                             => :blames(18)  // She isn't there to gather.
+  "take"                          | "3"                                    | "1000000"                          => :blames(19)  // They're too late for beat 40.
+  "beat" or "off"                 | "40," or "6"                           | "1000000"                          => :blames(21)  // They're too late for beat 120.
+  "stacked"                       | "2"                                    | "1"                                => :blames(19)  // The petals run out.
+  "stacked"                       | "4"                                    | "1"                                => :blames(21)  // The sepals run out.
+  _                               | _                                      | _                                  => :blames_that_line
 }
 
 test "a program with any one word replaced is drawn, or else just the right line is blamed" {
