@@ -163,6 +163,8 @@ test "closing punctuation after any word doesn't change the picture" {
   expect draw(marked.join("\n")) == draw(sampler)
 }
 
+const replacements = ["", "0", "1", "1000000", "it", "moon", "\n"]
+
 // What becomes of the sampler when one of its words is replaced.
 type Fate = drawn | blames_that_line | blames_the_next_line | blames(Int)
 
@@ -213,7 +215,7 @@ test "a program with any one word replaced is drawn, or else just the right line
   expect fills(draw(sampler)).size == 12 * 9
   var pieces = sampler.split(' ').map(piece => "{piece}")
   at = each(0..pieces.size)
-  replacement = each("", "0", "1", "1000000", "it", "moon", "\n")
+  replacement = each(replacements)
   damaged_line = pieces[..at].join(" ").count("\n") + 1
   outcome = if replacement == pieces[at] {
     Fate.drawn
@@ -221,6 +223,11 @@ test "a program with any one word replaced is drawn, or else just the right line
     fate(pieces.get(at - 1) else "", pieces[at], replacement)
   }
 
+  pieces[at] = replacement
+  check_fate(pieces.join(" "), damaged_line, outcome)
+}
+
+fn check_fate(damaged: Str, damaged_line: Int, outcome: Fate) {
   expected: Int? = match outcome {
     :drawn => none
     :blames_that_line => damaged_line
@@ -228,11 +235,39 @@ test "a program with any one word replaced is drawn, or else just the right line
     :blames(line) => line
   }
 
-  pieces[at] = replacement
-  picture = draw(pieces.join(" ")) catch mistake {
+  picture = draw(damaged) catch mistake {
     expect mistake.line == expected
     return
   }
 
   expect expected is none and fills(picture).size == 12 * 9
+}
+
+type End = first | last
+
+table fate_of_end(line: Int, end: End, replacement: Str) -> Fate {
+  1  | :first | "" or "\n" => :drawn       // The first line may be indented.
+  7  | :last  | "moon"     => :drawn       // The twin lies opposite the moon.
+  12 | :last  | "" or "\n" => :drawn       // The route needn't grow.
+  21 | :last  | "it"       => :drawn       // That's still the sepals.
+  4  | _      | "" or "\n" => :blames(3)   // The net has no rows.
+  1  | :last  | "1"        => :blames(5)   // The moon is outside the yard.
+  3  | :last  | "moon"     => :blames(5)   // There's no net to weave it like.
+  10 | :last  | "moon"     => :blames(12)  // There's no hop to follow.
+  18 | :last  | "moon"     => :blames(19)  // There are no weavers to call.
+  _  | :first | "\n"       => :blames_the_next_line
+  _  | _      | _          => :blames_that_line
+}
+
+// The test above takes a line's last word and the next one's first as one.
+test "the same goes for a line's first or last word, by itself" {
+  var lines = sampler.lines().map(line => line.split(' ').map(word => "{word}"))
+  (line, end, replacement) = (each(1..=lines.size), each(End.all), each(replacements))
+  edit words = lines[line - 1]
+  indent = words.count(word => word.is_empty())
+  at = if end is :first { indent } else { words.size - 1 }
+  words[at] = replacement
+
+  damaged = lines.map(it => it.join(" ")).join("\n")
+  check_fate(damaged, line, fate_of_end(line, end, replacement))
 }
