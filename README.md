@@ -181,6 +181,9 @@ Proved:
   lifts. Fanning out is impossible just in a company that isn't of two, four or eight.
 - Given the beat at which the last of her company comes, and her place in it, a woman who waits for the
   others or sets off apart stays on her tile, with her mat as it was, until just when her turn is due.
+- A woman who carries out a fetch at a beat lifts the mat at exactly that beat. Until she sets out, she
+  stays on her tile. The beat is impossible just if she can't walk to the mat's middle by then, and
+  her wait counts as one toward the million.
 - After the storm reaches a tile, the tile gets rain in exactly the beats in which no mat shelters it.
   A mat shelters the tiles under its strands until the beat at which she lifts it in her journey, and
   a stack until the last of its lifts. After that, a mat shelters the tiles one step downwind of it for
@@ -212,6 +215,9 @@ Only tested:
   explanation names, and how routes are fanned out and paired. The model's programs call companies too,
   and each has to leave the same picture as it does with every woman's mats, errands and waits written
   out. The generated routes are followed by one, two, four or eight women.
+- That the beat that's written after a `fetch` reaches each woman unchanged, in a company or a route.
+  The model's programs fetch at a beat too, and have to leave the same picture as they do with plain
+  waits and fetches.
 - That the five examples keep their pictures and timetables as the language grows.
 - That the streaks run with the wind.
 - Handing the rainfall on to be shaded, turning shades into colors and SVG, and the timetable. All 256

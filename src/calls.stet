@@ -24,6 +24,12 @@ pub type Act =
   | come_home
   | follow(route: Int, Manner)
 
+// Returns the mat and the beat, if these are the acts of a fetch at a beat.
+pub spec fn timed_fetch(acts: [Act]) -> (Int, Int)? {
+  [:wait_to_reach(mat, beat), :walk_to_mat(goal), :lift(lifted), ..] = acts else return none
+  if goal == mat and lifted == mat { (mat, beat) } else { none }
+}
+
 // How a route is followed. Its turns are in eighths of a circle, clockwise.
 pub data Manner {
   times: Int = 1,
@@ -146,6 +152,9 @@ fn Script.read_acts(self, edit line: Line, edit last_mat: Int?) -> List<Act> {
 
 // overhead at beat 120
 fn read_fetch(edit line: Line, mat: Int) -> List<Act> {
+  // If a beat is read, these are the acts that evening proves to lift the mat at that beat.
+  claim if succeeds and last read_which_beat returned beat { timed_fetch(result) == (mat, beat) }
+
   var acts: List<Act> = if line.eat("overhead") {
     [:walk_to_mat(mat), :lift(mat), :come_home]
   } else {

@@ -179,7 +179,7 @@ fn Chores.run(edit self, places: [Place], errands: [Errand], call_line: Int) {
     all_come = @last_to_come(places)
     for place in places {
       doing = Doing { grandmother: place.grandmother, line: errand.line, call_line }
-      for act in errand.acts { @perform(doing, act, place, all_come) }
+      @do_errand(doing, errand.acts, place, all_come)
     }
 
     if errand.acts is [:follow(route, manner)] {
@@ -204,6 +204,38 @@ fn Place.in_route(self, manner: Manner, round: Int) -> Place {
 }
 
 // `all_come` is the beat at which the last of her company comes to this errand.
+fn Chores.do_errand(edit self, doing: Doing, acts: [Act], place: Place, all_come: Int) {
+  proved require is_tallied(@journeys, @lifts)
+  claim if succeeds { is_tallied(@journeys, @lifts) }
+
+  // A mat that's fetched at a beat is lifted, by her, at exactly that beat.
+  claim if succeeds and script.timed_fetch(acts) is some((mat, beat)) {
+    @lifts[mat].get((old @lifts)[mat].size) is some(lift) and lift.by == doing and lift.beat == beat
+  }
+
+  for done, act in acts {
+    invariant if script.timed_fetch(acts) is some((mat, beat)) {
+      if done <= 2 {
+        @lifts == old @lifts
+      } else {
+        @lifts[mat].get((old @lifts)[mat].size) is some(lift)
+          and lift.by == doing
+          and lift.beat == beat
+      }
+    }
+
+    invariant if script.timed_fetch(acts) is some((mat, beat)) and done == 1 {
+      arrival(@journeys[doing.grandmother], mat) == beat
+    }
+
+    invariant if script.timed_fetch(acts) is some((_, beat)) and done == 2 {
+      @journeys[doing.grandmother].now().beat == beat
+    }
+
+    @perform(doing, act, place, all_come)
+  }
+}
+
 fn Chores.perform(edit self, doing: Doing, act: Act, place: Place, all_come: Int) {
   proved require is_tallied(@journeys, @lifts)
   claim if succeeds { is_tallied(@journeys, @lifts) }
@@ -227,12 +259,29 @@ fn Chores.perform(edit self, doing: Doing, act: Act, place: Place, all_come: Int
       and stances[stances.size - 1].load == her_before.now().load
   }
 
-  // A lift is noted under its own line, and the note isn't changed afterward.
+  // To reach a mat at a beat, she stays as she is until a walk to it would end just then.
+  claim if succeeds and act is :wait_to_reach(mat, beat) {
+    waited = @journeys[doing.grandmother]
+    waited.stances.size == her_before.stances.size + 1
+      and waited.now().tile == her_before.now().tile
+      and waited.now().load == her_before.now().load
+      and arrival(waited, mat) == beat
+  }
+
+  // That walk takes just as long as she reckoned.
+  claim if succeeds and act is :walk_to_mat(mat) {
+    @journeys[doing.grandmother].now().beat == arrival(her_before, mat)
+  }
+
+  // A lift is noted under its own line and beat, and the note isn't changed afterward.
   claim if succeeds {
     every mat, stack in @lifts {
       was = (old @lifts)[mat]
       if act == :lift(mat) {
-        stack.size == was.size + 1 and was.is_prefix_of(stack) and stack[was.size].by == doing
+        stack.size == was.size + 1
+          and was.is_prefix_of(stack)
+          and stack[was.size].by == doing
+          and stack[was.size].beat == her_before.now().beat
       } else {
         stack == was
       }
