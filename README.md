@@ -176,33 +176,39 @@ Proved:
   and nobody else ever has it.
 - A company that's gathered has two or more women, and none of them twice.
 - The evening ends as the last grandmother comes in, with everyone at her door and empty-handed.
-- A single errand is refused just when it's impossible, or takes the evening past its million steps and
-  errands. The refusal has that errand's line, or for one lift too many, the line of the latest of those
-  lifts. Fanning out is impossible just in a company that isn't of two, four or eight.
-- Given the beat at which the last of her company comes, and her place in it, a woman who waits for the
-  others or sets off apart stays on her tile, with her mat as it was, until just when her turn is due.
+- A walk, a lift, a wait or any other simple errand is refused just when it's impossible, or takes the
+  evening past its million steps and errands. Fanning out is impossible just in a company that isn't of
+  two, four or eight. For a `fetch`, this is proved of each part, such as its walk or its lift.
+- Such a refusal names the errand's line. For one lift too many, it names the latest in time of that
+  mat's lifts that have been checked so far.
+- A woman who waits for the others, or sets off apart, stays on her tile with her mat as it was, until
+  just when her turn is due.
 - A woman who carries out a fetch at a beat lifts the mat at exactly that beat. Until she sets out, she
   stays on her tile. The beat is impossible just if she can't walk to the mat's middle by then, and
   her wait counts as one toward the million.
-- After the storm reaches a tile, the tile gets rain in exactly the beats in which no mat shelters it.
-  A mat shelters the tiles under its strands until the beat at which she lifts it in her journey, and
-  a stack until the last of its lifts. After that, a mat shelters the tiles one step downwind of it for
-  as long as she holds it overhead.
+- From when the storm reaches a tile until the evening ends, the tile gets rain in exactly the beats in
+  which no mat shelters it. A mat shelters the tiles under its strands until it's lifted, and a stack
+  until its last mat is. A mat that's held overhead shelters the tiles one step downwind of its strands.
 - The storm's front moves evenly from the side that it comes from, and has reached every tile when its
   crossing is over. Each beat of rain brings a tile from 991 to 1,000 drops.
-- A tile that got more rain never has a paler shade, and if any rain fell, the wettest has the darkest.
+- Shades run from 0, the darkest, to 255, which is bone white. A tile that got more rain never has a
+  paler shade, and if any rain fell, the wettest has shade 0.
 - A tile is bone white just if none is drier and it missed at least half of the rain that the wettest
-  got. In between, paleness goes by the square root of the rain missed. A tile that missed 1% has a
-  shade of at least 25 out of 255, and one that missed less has at most 36.
-- If reading the program or doing its errands finds a mistake, no picture is printed or saved, and the
+  got. In between, paleness goes by the square root of the rain missed. A tile that missed 1% of the
+  wettest's rain has a shade of at least 25, and one that missed less has at most 36.
+- If a mistake is found in the program's words or its errands, no picture is printed or saved, and the
   exit code is 1.
 
 The compiler checks that drawing uses no clock, file or source of chance, so a program always makes the
 same picture.
 
 Only tested:
-- Reading the language, the mats' shapes and heights, and the wording of the explanations.
-- That a program with no mistake in it gets its picture, and that `-o` never overwrites the program.
+- Reading the language, and the mats' shapes and heights.
+- Which strand is a mat's middle. For some stretched mats it's the wrong one, as REVIEWS.md shows.
+- The explanations' words and numbers, such as the soonest beat at which she could reach a mat.
+- That a program with no mistake in it gets its picture. That includes that a whole fetch or route is
+  carried out whenever each of its parts can be, unless routes nest 200 deep.
+- That `-o` won't overwrite a file that holds exactly the program that's being drawn.
 - Which line is blamed for a mistake in reading or a mat that nobody fetches, and that each errand is
   given the line that it's written on. A sample program with every kind of line and errand is damaged a
   word at a time, and has to be drawn or to blame exactly the line that's expected.
@@ -211,10 +217,11 @@ Only tested:
   Generated programs without routes are compared with a beat-by-beat model, in all eight storms, with
   stacks of woven mats, slanting walks and impossible errands. Generated routes are compared with their
   walks, spelled out.
-- That a call reaches each woman of a company in her place and at the right beat, which woman an
-  explanation names, and how routes are fanned out and paired. The model's programs call companies too,
-  and each has to leave the same picture as it does with every woman's mats, errands and waits written
-  out. The generated routes are followed by one, two, four or eight women.
+- That a call reaches each woman of a company at the right beat and in her own place, which decide when
+  her turn is due. Also which woman an explanation names, and how routes are fanned out and paired. The
+  model's programs call companies too, and each has to leave the same picture as it does with every
+  woman's mats, errands and waits written out. The generated routes are followed by one, two, four or
+  eight women.
 - That the beat that's written after a `fetch` reaches each woman unchanged, in a company or a route.
   The model's programs fetch at a beat too, and have to leave the same picture as they do with plain
   waits and fetches.
