@@ -62,6 +62,30 @@ test "a program that comes from standard input isn't overwritten either" with sc
   })
 }
 
+test "-o spares a program that isn't the one being drawn" with scenarios {
+  with_tool(() => {
+    moth = """
+      # My only copy.
+
+      The yard is 12 by 9.
+      The storm comes from the west.
+      Spread the moth, square, 3 by 3, at 6,5.
+      Grandmother Oda comes out at 6,9, and takes 1 beat a step.
+      Oda, fetch the moth!
+      """
+    spiral = moth.replace("the moth", "the spiral").replace("6,5", "6,3")
+    write_file("moth.yard", moth)
+    write_file("spiral.yard", spiral)
+
+    refusal = run_command(each("-o moth.yard spiral.yard", "-o moth.yard"), input: spiral)
+    expect refusal.exit_code == 2 and refusal.stdout == ""
+    expect refusal.stderr.contains("holds a program")
+    expect read_file("moth.yard") == moth
+    expect run_command("moth.yard --timetable").stdout
+      == "beat 4: Oda lifts the moth (line 7)\nbeat 8: Oda is indoors\n"
+  })
+}
+
 test "whatever fails, the file holds the old picture or the new one" with scenarios {
   with_tool(() => check_all_or_nothing("dot.yard -o dot.svg"))
 }
