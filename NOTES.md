@@ -16,6 +16,7 @@ None.
    and waits written out.
 9. A program that an earlier version drew gives the same picture and timetable.
 10. A mat that's fetched at beat N is lifted at exactly beat N.
+11. Saving never replaces a file that begins as a program does.
 
 ## Other rules
 - A mat that nobody fetches is refused, at the line that spread it. So is what's left of a stack, and
@@ -70,5 +71,5 @@ None.
 - Only the first mistake is reported. The whole program is read before any errand is done, so a line
   that can't be read comes before an impossible errand above it. An impossible errand in a route names
   its own line, and then the call's.
-- `-o` refuses to overwrite a file that holds the program, byte for byte, even if the program came
-  down a pipe. The exit code is 2.
+- `-o` spares a file whose first words are `yard is` even if they're on different lines, or the rest
+  isn't UTF-8. A mistake in the program that's being drawn is reported before that's looked at.

@@ -34,6 +34,12 @@ line is wrong or the program can't be read, and 3 if the output can't be written
 
     rain: line 8: Ina can't lift the moon, because she hasn't reached it. She's at 3,5, and its middle strand was laid at 5,5.
 
+`-o` never replaces a file that begins as a program does, with the words `yard is`. They can be in any
+capitals, and after a byte-order mark, blank lines, comments, and the words and punctuation that don't
+matter. It says that the file holds a program, and exits with 2. **Any other file is replaced,** even a
+program whose first words are mistyped, or one that's saved as UTF-16. A file that can't be read is
+left alone, with exit code 3.
+
 The examples take a moment. Time grows with a mat's area times the steps and waits for which it's
 held overhead, so a mat of 1,000 by 1,000 takes about a minute for 24,000 of them.
 
@@ -198,6 +204,7 @@ Proved:
   wettest's rain has a shade of at least 25, and one that missed less has at most 36.
 - If a mistake is found in the program's words or its errands, no picture is printed or saved, and the
   exit code is 1.
+- A file is only saved after it has passed the check for holding a program.
 
 The compiler checks that drawing uses no clock, file or source of chance, so a program always makes the
 same picture.
@@ -208,7 +215,7 @@ Only tested:
 - The explanations' words and numbers, such as the soonest beat at which she could reach a mat.
 - That a program with no mistake in it gets its picture. That includes that a whole fetch or route is
   carried out whenever each of its parts can be, unless routes nest 200 deep.
-- That `-o` won't overwrite a file that holds exactly the program that's being drawn.
+- That the check before saving finds just the files that begin as a program does.
 - Which line is blamed for a mistake in reading or a mat that nobody fetches, and that each errand is
   given the line that it's written on. A sample program with every kind of line and errand is damaged a
   word at a time, and has to be drawn or to blame exactly the line that's expected.

@@ -7,6 +7,7 @@ import ./mosaic
 import ./script
 import ./shelters
 import ./timetable
+import ./words
 
 // Reads a program of mats and errands, and draws what the rain missed as an SVG mosaic. With no
 // FILE, it reads standard input.
@@ -41,11 +42,22 @@ fn report(exit: Exit, message: Str) -> u8 {
   io.report(exit.code, "rain: {system.unquoted_line(message)}")
 }
 
-// This goes by what's in the file, since a program that came down a pipe has no name to compare.
-fn holds_program(out: Path?, source: [u8]) -> Bool {
+// This goes by the file's first words alone, so that it spares a program with mistakes in it too.
+fn holds_program(out: Path?) -> Bool {
   path = out else return false
   stat = io.stat(path) else return false
-  stat.kind == :file and stat.size == source.size and io.read(path) == source
+  if stat.kind != :file { return false }
+
+  // An old picture can be very large, so read no more than it takes to tell.
+  var file = io.reader(path), wanted = 4096
+  loop {
+    is_whole_file = file.fill(wanted) < wanted
+    if words.begins_with(file.buffered(), "yard is", is_whole_file) is some(answer) {
+      return answer
+    }
+
+    wanted *= 2
+  }
 }
 
 fn main() -> u8 {
@@ -56,8 +68,8 @@ fn main() -> u8 {
   claim never uses Stdout except [io.save_or_print, cli.read, cli.report]
   claim never uses files except [files.read, io.save_or_print]
 
-  // Nothing is saved until the file is known not to hold the program.
-  claim before io.save_or_print(_, _) { holds_program returned false }
+  // Nothing is saved until the file is known not to hold a program.
+  claim before io.save_or_print(saved, _) { holds_program(saved) returned false }
 
   options = cli.read<Options>("rain") catch e { return cli.report(e) }
   source = io.reader_or_stdin(options.file?.path()).read_all() catch e {
@@ -69,8 +81,10 @@ fn main() -> u8 {
   }
 
   out = options.out?.path()
-  would_overwrite = holds_program(out, source) catch e { return report(:bad_output, "{e}") }
-  if would_overwrite { return report(:bad_input, "--out names the program itself") }
+  would_overwrite = holds_program(out) catch e { return report(:bad_output, "{e}") }
+  if would_overwrite {
+    return report(:bad_input, "--out names a file that holds a program, so I've left it as it is")
+  }
 
   io.save_or_print(out, add => add(output)) catch e { return report(:bad_output, "{e}") }
 

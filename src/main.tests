@@ -47,8 +47,11 @@ test "trouble with files has its own exit codes" with scenarios {
   with_tool(() => {
     expect run_command("x")
       == CommandResult { exit_code: 2, stderr: "rain: \"x\": no such file or folder\n" }
-    expect run_command("dot.yard -o ./dot.yard")
-      == CommandResult { exit_code: 2, stderr: "rain: --out names the program itself\n" }
+    expect run_command("dot.yard -o ./dot.yard") == CommandResult {
+      exit_code: 2,
+      stderr: "rain: --out names a file that holds a program, so I've left it as it is\n",
+    }
+
     expect read_file("dot.yard") == dot
     expect run_command("dot.yard -o missing/dot.svg").exit_code == 3
   })
@@ -56,8 +59,11 @@ test "trouble with files has its own exit codes" with scenarios {
 
 test "a program that comes from standard input isn't overwritten either" with scenarios {
   with_tool(() => {
-    expect run_command("-o dot.yard", input: dot)
-      == CommandResult { exit_code: 2, stderr: "rain: --out names the program itself\n" }
+    expect run_command("-o dot.yard", input: dot) == CommandResult {
+      exit_code: 2,
+      stderr: "rain: --out names a file that holds a program, so I've left it as it is\n",
+    }
+
     expect read_file("dot.yard") == dot
   })
 }

@@ -37,12 +37,11 @@ pub fn paragraphs(source: [u8]) -> List<Paragraph> {
 
 // Leaves out comments, and blank lines.
 fn lines(source: [u8]) -> List<Line> {
-  without_mark = source.strip_prefix("\u{feff}") else source
   var found = List<Line>(), number = 0
-  for bytes in without_mark.split('\n') {
+  for bytes in without_mark(source).split('\n') {
     number += 1
     text = bytes.utf8() else fail Mistake { line: number, explanation: "This isn't UTF-8 text." }
-    said = text.cut('#').0
+    said = without_comment(text)
     if said.is_blank() { continue }
     found.push(Line {
       number,
@@ -54,6 +53,29 @@ fn lines(source: [u8]) -> List<Line> {
 
   found
 }
+
+// Says whether a file's first words are the phrase, in any case, on one line or several. `start` is
+// what has been read of the file, and needn't be UTF-8. Returns none if it takes more to tell.
+pub fn begins_with(start: [u8], phrase: Str, is_whole_file: Bool) -> Bool? {
+  text = without_mark(if is_whole_file { start } else { start.trim_partial_char() }).utf8_lossy()
+  var found = List<Text>()
+  for line in text.split('\n') { found.append(split_words(without_comment(line))) }
+
+  for at, wanted in phrase.words().list() {
+    word = found.get(at) else return if is_whole_file { false } else { none }
+
+    // The last word may have been cut short, as "please" is to "ple", or "island" to "is".
+    is_short = word.size <= wanted.size or courtesies.any(courtesy => word.size < courtesy.size)
+    if not is_whole_file and at == found.size - 1 and is_short { return none }
+    if not word.equals_no_case_ascii(wanted) { return false }
+  }
+
+  true
+}
+
+fn without_mark(source: [u8]) -> [u8] { source.strip_prefix("\u{feff}") else source }
+
+fn without_comment(line: Str) -> Str { line.cut('#').0 }
 
 fn split_words(text: Str) -> List<Text> {
   var words = List<Text>()

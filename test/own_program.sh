@@ -1,6 +1,6 @@
 #!/bin/sh
 # However the program gets to the tool, and whatever name -o gives its file, the program survives.
-# Any other file is replaced.
+# So does another program. Any other file is replaced.
 set -eu
 original=$(dirname "$0")/../examples/first.yard
 failures=0
@@ -37,7 +37,14 @@ for way in name link redirect pipe named_pipe; do
 
     cat "$original" > mine.yard
     give $way $mode > expected
-    tr I U < mine.yard > same_size
+
+    out=other.yard
+    tr I U < mine.yard > $out
+    code=0
+    give $way -o $out $mode 2> err || code=$?
+    if [ $code != 2 ] || ! tr I U < mine.yard | cmp -s - $out; then complain "it wasn't kept"; fi
+
+    tr y w < mine.yard > same_size
     rm -f new
     for out in same_size new; do
       give $way -o $out $mode && cmp -s expected $out || complain "the output wasn't saved"
