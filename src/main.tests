@@ -130,6 +130,30 @@ test "the timetable lists the evening in order of time" with scenarios {
   })
 }
 
+test "stretched mats are fetched by the strands nearest their centers" {
+  expect tell_times("""
+    The yard is 40 by 30.
+    The storm comes from the west.
+    Weave the bars:
+      x
+      .
+      x
+      x
+    Spread the veil, square, 4 wide, from 8,10 to 12,10, woven like the bars.
+    Spread the moon, a crescent, 9 wide, from 6,6 to 14,6.
+    Grandmothers Ina and Oda come out at 10,30, and take 1 beat a step.
+    Ina, fetch the veil at beat 19!
+    Oda, fetch the moon!
+    """)
+    == """
+      beat 19: Ina lifts the veil (line 11)
+      beat 20: Oda lifts the moon (line 12)
+      beat 38: Ina is indoors
+      beat 40: Oda is indoors
+
+      """
+}
+
 test "a pair's picture shows where they parted, waited and rolled their mats up" {
   picture = draw("""
     The yard is 5 by 2.

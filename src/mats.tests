@@ -163,3 +163,8 @@ test "a weave repeats outward from the mat's middle, and she lifts it by a stran
     .xxxxxxx.
     """
 }
+
+test "a deep crescent's middle is in its bow, whether it's upright or stretched" {
+  layout = each(Layout.upright(tile(10, 10), 9, 9), Layout.stretched(tile(6, 6), tile(14, 6), 9))
+  expect spread(:crescent, layout)?.middle == tile(10, 10)
+}
