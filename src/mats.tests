@@ -168,3 +168,79 @@ test "a deep crescent's middle is in its bow, whether it's upright or stretched"
   layout = each(Layout.upright(tile(10, 10), 9, 9), Layout.stretched(tile(6, 6), tile(14, 6), 9))
   expect spread(:crescent, layout)?.middle == tile(10, 10)
 }
+
+// Works out a stretched mat's center from its words, in floats, where the code has whole numbers.
+fn center_by_hand(shape: Shape, from: Tile, to: Tile, width: Int) -> (F64, F64) {
+  (x, y) = (F64(from.column + to.column) / 2.0, F64(from.row + to.row) / 2.0)
+  if shape == :crescent {
+    heading = F64(to.row - from.row).atan2(F64(to.column - from.column))
+    depth = F64(width - 1) / 2.0
+    return (x - depth * heading.sin(), y + depth * heading.cos())
+  }
+
+  if width % 2 == 0 and from.row == to.row { return (x, y + 0.5) }
+  if width % 2 == 0 and from.column == to.column { return (x + 0.5, y) }
+  (x, y)
+}
+
+// In mats as small as these, only rounding parts two distances by less than a billionth.
+fn check_middle(mat: Mat, x: F64, y: F64) {
+  distances = mat.tiles.map(it => (F64(it.column) - x).powi(2) + (F64(it.row) - y).powi(2))
+  least = distances.min() else panic("it covers nothing")
+  var nearest = List<Tile>()
+  for at, strand in mat.tiles {
+    if distances[at] < least + 1e-9 { nearest.push(strand) }
+  }
+
+  expect nearest.min_by(it => (it.row, it.column)) == mat.middle
+}
+
+const sample_weaves = [
+  solid,
+  Weave { rows: [[true], [false], [true], [true]] },
+  Weave { rows: [[false, true], [true, false]] },
+  Weave { rows: [[true, false, false], [false, false, false], [false, false, true]] },
+]
+
+test "a stretched mat's middle is the strand nearest its center, then northmost, then westmost" {
+  (shape, weave) = (each(Shape.all), each(sample_weaves))
+  for east in -8..=8 {
+    for south in -8..=8 {
+      for width in [1, 2, 3, 4, 6, 9, 11] {
+        (from, to) = (tile(20, 31), tile(20 + east, 31 + south))
+        mat = spread(shape, :stretched(from, to, width), weave) else continue
+        (x, y) = center_by_hand(shape, from, to, width)
+        check_middle(mat, x, y)
+      }
+    }
+  }
+}
+
+test "so is an upright mat's" {
+  (shape, weave) = (each(Shape.all), each(sample_weaves))
+  for columns in 1..=12 {
+    for rows in 1..=12 {
+      mat = spread(shape, :upright(tile(20, 31), columns, rows), weave) else continue
+      check_middle(
+        mat,
+        if columns % 2 == 0 { 20.5 } else { 20.0 },
+        if rows % 2 == 0 { 31.5 } else { 31.0 },
+      )
+    }
+  }
+}
+
+test "a stretched mat's weave is laid from halfway between its tips, wherever its center is" (
+  shape: Shape,
+  column: Small,
+  row: Small,
+  width: Small,
+) {
+  layout = Layout.stretched(tile(6, 6), tile(column, row), width)
+  halfway = tile((6 + column) / 2, (6 + row) / 2)
+  dots = Weave { rows: [[false, false, false], [false, true, false], [false, false, false]] }
+  plain = spread(shape, layout) else panic("it covers nothing")
+  expect (spread(shape, layout, dots)?.tiles else []) == plain.tiles.filter(it => {
+    (it.column - halfway.column) % 3 == 0 and (it.row - halfway.row) % 3 == 0
+  })
+}
