@@ -14,9 +14,11 @@ None.
 7. The same program always makes the same picture.
 8. A company leaves exactly the picture that its women would leave if each had her own mat, errands
    and waits written out.
-9. A program that an earlier version drew gives the same picture and timetable.
+9. A program that an earlier version drew gives the same picture and timetable, unless that version
+   broke one of the rules below in drawing it.
 10. A mat that's fetched at beat N is lifted at exactly beat N.
 11. Saving never replaces a file that begins as a program does.
+12. A mat's middle is a strand nearest its center, however it was spread.
 
 ## Other rules
 - A mat that nobody fetches is refused, at the line that spread it. So is what's left of a stack, and
@@ -39,8 +41,8 @@ None.
 - A diagonal step takes as long as any other. Until a step is over, she counts as being on the tile
   that she's leaving. Lifting, rolling and unrolling take no time.
 - Grandmothers can share a tile or a door, walk on mats, and draw a mat out from under others.
-- She has reached a mat when she stands on one of its strands. Its middle is the strand nearest its
-  center. She holds it by the tile where she lifted it, and it doesn't turn as she walks.
+- She has reached a mat when she stands on one of its strands. She holds it by the tile where she
+  lifted it, and it doesn't turn as she walks.
 - A mat has to be spread inside the yard, but may hang over the fence when it's carried.
 - A side with an even size has its extra tile to the east or the south of where the mat is spread. So
   does an even width that's stretched along a row or a column, unless the mat is a crescent.

@@ -78,6 +78,11 @@ stretch `from` one tip `to` the other. A crescent bows to the right of that line
 a mat from west to east, across the yard. In a weave, `x` is a strand and `.` lets the rain through.
 Mats may overlap, and every mat has to be fetched.
 
+A mat's *middle*, where she goes to fetch it, is the strand nearest its center. In a tie, it's the
+northmost, and then the westmost. The center is halfway along the mat and halfway across its width, as
+it really lies. For a crescent that's W wide, that's (W − 1)/2 tiles into the bow from halfway between
+its tips. A mat that's spread `opposite` mirrors its twin's middle.
+
     Spread the petals, round, 5 by 5, at 30,30, stacked 4 high.
 
 Any spreading may end with `stacked`, and a height from 1 to 1000. That's so many identical mats under
@@ -211,7 +216,7 @@ same picture.
 
 Only tested:
 - Reading the language, and the mats' shapes and heights.
-- Which strand is a mat's middle. For some stretched mats it's the wrong one, as REVIEWS.md shows.
+- Which strand is a mat's middle.
 - The explanations' words and numbers, such as the soonest beat at which she could reach a mat.
 - That a program with no mistake in it gets its picture. That includes that a whole fetch or route is
   carried out whenever each of its parts can be, unless routes nest 200 deep.

@@ -16,6 +16,9 @@ pub data Offset { east: Int, south: Int }
 // A diagonal step counts as one.
 pub fn Offset.steps(self) -> Int { max(@east.abs(), @south.abs()) }
 
+// This is as the crow flies.
+pub fn Offset.length_squared(self) -> Int { @east * @east + @south * @south }
+
 pub fn Tile.plus(self, offset: Offset) -> Tile {
   Tile { column: @column + offset.east, row: @row + offset.south }
 }

@@ -1,5 +1,6 @@
 // Which tiles a mat covers.
-import ./ground { Side, Tile, Yard }
+import ./ground { Offset, Side, Tile, Yard }
+import ./spines { Spine }
 
 pub const max_height = 1000
 
@@ -28,18 +29,26 @@ fn Weave.has_strand(self, anchor: Tile, tile: Tile) -> Bool {
 }
 
 // A shape is measured along its spine, which runs from tip to tip through (x, y), and across it.
-data Frame { x: F64, y: F64, spine_east: F64, spine_south: F64, length: F64, width: F64 }
+// The floats are for its curves, and `spine` is for what has to be exact.
+data Frame {
+  spine: Spine,
+  x: F64,
+  y: F64,
+  spine_east: F64,
+  spine_south: F64,
+  length: F64,
+  width: Side,
+}
 
 // Returns none if the mat is so thin or so open that it covers no tile.
 pub fn spread(shape: Shape, layout: Layout, weave: Weave = solid) -> Mat? {
   claim if result is some(mat) { mat.tiles.has(mat.middle) }
 
   frame = Frame.of(shape, layout)
-  (x, y) = center(layout)
-  anchor = Tile { column: whole(x), row: whole(y) }
+  anchor = layout.anchor()
   tiles = frame.nearby_tiles()
     .filter(tile => frame.covers(shape, tile) and weave.has_strand(anchor, tile))
-  middle = try tiles.min_by(tile => (F64(tile.column) - x).powi(2) + (F64(tile.row) - y).powi(2))
+  middle = try frame.spine.nearest(tiles, shape.center_depth(frame.width))
   Mat { tiles, middle }
 }
 
@@ -52,52 +61,72 @@ pub fn Mat.mirrored(self, yard: Yard) -> Mat {
   }
 }
 
-// A side with an even size has its extra tile to the east or the south of `at`.
-fn center(layout: Layout) -> (F64, F64) {
-  match layout {
-    :upright(at, columns, rows) =>
-      (F64(at.column) + F64(1 - columns % 2) / 2.0, F64(at.row) + F64(1 - rows % 2) / 2.0)
-    :stretched(from, to, _) => (F64(from.column + to.column) / 2.0, F64(from.row + to.row) / 2.0)
+// Where the middle of the weave goes.
+fn Layout.anchor(self) -> Tile {
+  match self {
+    :upright(at, _, _) => at
+    :stretched(from, to, _) => Tile {
+      column: (from.column + to.column).floor_div(2),
+      row: (from.row + to.row).floor_div(2),
+    }
   }
 }
 
 fn Frame.of(shape: Shape, layout: Layout) -> Frame {
-  (x, y) = center(layout)
   match layout {
-    :upright(_, columns, rows) => Frame {
-      x,
-      // A crescent hangs from its spine, so that runs along its top row.
-      y: if shape == :crescent { y - F64(rows - 1) / 2.0 } else { y },
-      spine_east: 1.0,
-      spine_south: 0.0,
-      length: F64(columns),
-      width: F64(rows),
+    :upright(at, columns, rows) => {
+      // A side with an even size has its extra tile to the east or the south of `at`. A crescent
+      // hangs from its spine, so that runs along its top row.
+      spine = Spine {
+        x: 2 * at.column + 1 - columns % 2,
+        y: 2 * at.row + 1 - rows % 2 - shape.center_depth(rows),
+        heading: eastward,
+      }
+
+      Frame(spine, F64(columns), rows)
     }
     :stretched(from, to, width) => {
-      east = F64(to.column - from.column)
-      south = F64(to.row - from.row)
-      span = (east * east + south * south).sqrt()
-      (spine_east, spine_south) = if from == to { (1.0, 0.0) } else { (east / span, south / span) }
+      span = from.offset_to(to)
+      heading = if from == to { eastward } else { span }
 
       // Along a row or a column, an even width needs the spine to run between two tiles. A crescent
       // lies all to one side of its spine, so it doesn't.
-      aside = if width % 2 == 0 and shape != :crescent { 0.5 } else { 0.0 }
-      Frame {
-        x: if spine_east == 0.0 { x + aside } else { x },
-        y: if spine_south == 0.0 { y + aside } else { y },
-        spine_east,
-        spine_south,
-        length: span + 1.0,
-        width: F64(width),
+      aside = if width % 2 == 0 and shape != :crescent { 1 } else { 0 }
+      spine = Spine {
+        x: from.column + to.column + if heading.east == 0 { aside } else { 0 },
+        y: from.row + to.row + if heading.south == 0 { aside } else { 0 },
+        heading,
       }
+
+      Frame(spine, F64(span.length_squared()).sqrt() + 1.0, width)
     }
+  }
+}
+
+const eastward = Offset { east: 1, south: 0 }
+
+// How many half tiles the shape's center is to the right of its spine.
+fn Shape.center_depth(self, width: Side) -> Int {
+  if self == :crescent { width - 1 } else { 0 }
+}
+
+fn Frame.new(spine: Spine, length: F64, width: Side) -> Frame {
+  scale = F64(spine.heading.length_squared()).sqrt()
+  Frame {
+    spine,
+    x: F64(spine.x) / 2.0,
+    y: F64(spine.y) / 2.0,
+    spine_east: F64(spine.heading.east) / scale,
+    spine_south: F64(spine.heading.south) / scale,
+    length,
+    width,
   }
 }
 
 // Lists a rectangle of tiles that holds the whole shape, in reading order.
 fn Frame.nearby_tiles(self) -> List<Tile> {
-  half_columns = @spine_east.abs() * @length / 2.0 + @spine_south.abs() * @width
-  half_rows = @spine_south.abs() * @length / 2.0 + @spine_east.abs() * @width
+  half_columns = @spine_east.abs() * @length / 2.0 + @spine_south.abs() * F64(@width)
+  half_rows = @spine_south.abs() * @length / 2.0 + @spine_east.abs() * F64(@width)
   var tiles = List<Tile>()
   for row in whole(@y - half_rows)..=whole(@y + half_rows) {
     for column in whole(@x - half_columns)..=whole(@x + half_columns) {
@@ -120,16 +149,17 @@ fn Frame.covers(self, shape: Shape, tile: Tile) -> Bool {
   fullness = 1.0 - along * along  // This is 1 in the middle, and 0 at the tips.
   if fullness <= 0.0 { return false }
 
-  swell = (@width - 1.0) * fullness
+  width = F64(@width)
+  swell = (width - 1.0) * fullness
   match shape {
-    :square => -@width / 2.0 < rightward <= @width / 2.0
+    :square => -width / 2.0 < rightward <= width / 2.0
     // It's never thinner than a tile, or a narrow one would break up toward its tips.
-    :round => rightward.abs() <= max(@width * fullness.sqrt(), 1.0) / 2.0
+    :round => rightward.abs() <= max(width * fullness.sqrt(), 1.0) / 2.0
     :leaf => rightward.abs() <= (swell + 1.0) / 2.0
     :crescent => {
       // The hollow closes at the centers of the tip tiles, so that the crescent covers them.
       tip_fullness = 1.0 - (1.0 - 1.0 / @length).powi(2)
-      0.6 * (@width - 1.0) * (fullness - tip_fullness) - 0.5 < rightward <= swell + 0.5
+      0.6 * (width - 1.0) * (fullness - tip_fullness) - 0.5 < rightward <= swell + 0.5
     }
   }
 }

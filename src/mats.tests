@@ -77,8 +77,8 @@ test "a crescent bows to the right of the line from tip to tip" {
   expect sketch(spread(:crescent, :stretched(tile(9, 5), tile(1, 5), 4))) == """
     .........
     ...xxx...
-    .xxxxxxx.
-    xxxx@xxxx
+    .xxx@xxx.
+    xxxxxxxxx
     x.......x
     """
   expect spread(:crescent, :upright(tile(5, 3), 9, 3))?.tiles

@@ -1,0 +1,44 @@
+// Measures from the line between a mat's tips. It's all in whole numbers, so that no tie is ever
+// settled by rounding.
+import ./ground { Offset, Tile }
+
+// `x` and `y` are the column and the row of its midpoint, in half tiles. `heading` points along it
+// toward the second tip, and may be of any length but 0.
+pub data Spine { x: Int, y: Int, heading: Offset }
+
+// Finds the tile that's nearest the center, which is `depth` half tiles to the right of the spine's
+// midpoint. In a tie, it's the first.
+pub fn Spine.nearest(self, tiles: [Tile], depth: Int) -> Tile? {
+  var best = try tiles.first()
+  for tile in tiles {
+    if @is_nearer(tile, best, depth) { best = tile }
+  }
+
+  best
+}
+
+// A tile that's m from the midpoint, and r to the right of the spine, is √(m² − 2 r depth + depth²)
+// from the center.
+fn Spine.is_nearer(self, tile: Tile, other: Tile, depth: Int) -> Bool {
+  is_root_below(
+    @offset_to(tile).length_squared() - @offset_to(other).length_squared(),
+    @heading.length_squared(),
+    2 * depth * (@rightward(tile) - @rightward(other)),
+  )
+}
+
+// This is from the midpoint, in half tiles.
+fn Spine.offset_to(self, tile: Tile) -> Offset {
+  Offset { east: 2 * tile.column - @x, south: 2 * tile.row - @y }
+}
+
+// How many half tiles the tile is to the right of the spine, times the length of `heading`.
+fn Spine.rightward(self, tile: Tile) -> Int {
+  offset = @offset_to(tile)
+  offset.south * @heading.east - offset.east * @heading.south
+}
+
+// Says whether factor × √square < limit, by squaring both sides and keeping their signs.
+fn is_root_below(factor: Int, square: Int, limit: Int) -> Bool {
+  i128(factor) * factor.abs() * square < i128(limit) * limit.abs()
+}
