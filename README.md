@@ -179,6 +179,7 @@ one-line definitions with the code, such as what's inside the yard and how far a
 
 Proved:
 - Each mat lies inside the yard, with its middle on a strand, and each door is on the yard's edge.
+- When a mat is spread from a shape or a weave, no strand is nearer its center than its middle is.
 - A grandmother starts at her own door, stays in the yard, and moves only to a neighboring tile, in
   exactly the beats that her step takes. A walk that she finishes ends where it was aimed.
 - A mat only comes into her hands while she stands on it, and only leaves them at her door.
@@ -216,7 +217,7 @@ same picture.
 
 Only tested:
 - Reading the language, and the mats' shapes and heights.
-- Which strand is a mat's middle.
+- Where a mat's center is, which strand wins a tie for its middle, and that `opposite` mirrors it.
 - The explanations' words and numbers, such as the soonest beat at which she could reach a mat.
 - That a program with no mistake in it gets its picture. That includes that a whole fetch or route is
   carried out whenever each of its parts can be, unless routes nest 200 deep.

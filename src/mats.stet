@@ -44,6 +44,13 @@ data Frame {
 pub fn spread(shape: Shape, layout: Layout, weave: Weave = solid) -> Mat? {
   claim if result is some(mat) { mat.tiles.has(mat.middle) }
 
+  // No strand is nearer the center than the middle is.
+  claim if result is some(mat) and Frame.of(shape, layout) returns laid {
+    every tile in mat.tiles {
+      not laid.spine.lies_nearer(tile, mat.middle, shape.center_depth(laid.width))
+    }
+  }
+
   frame = Frame.of(shape, layout)
   anchor = layout.anchor()
   tiles = frame.nearby_tiles()

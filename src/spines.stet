@@ -1,5 +1,7 @@
 // Measures from the line between a mat's tips. It's all in whole numbers, so that no tie is ever
 // settled by rounding.
+part proofs/spines
+
 import ./ground { Offset, Tile }
 
 // `x` and `y` are the column and the row of its midpoint, in half tiles. `heading` points along it
@@ -9,17 +11,40 @@ pub data Spine { x: Int, y: Int, heading: Offset }
 // Finds the tile that's nearest the center, which is `depth` half tiles to the right of the spine's
 // midpoint. In a tie, it's the first.
 pub fn Spine.nearest(self, tiles: [Tile], depth: Int) -> Tile? {
+  claim (result is none) == tiles.is_empty()
+  claim if result is some(found) {
+    tiles.has(found) and every tile in tiles { not @lies_nearer(tile, found, depth) }
+  }
+
   var best = try tiles.first()
-  for tile in tiles {
-    if @is_nearer(tile, best, depth) { best = tile }
+  for at, tile in tiles {
+    invariant every earlier in tiles[..at] { not @lies_nearer(earlier, best, depth) }
+
+    if @is_nearer(tile, best, depth) {
+      prove every earlier in tiles[..at] { not @lies_nearer(earlier, tile, depth) } by {
+        nearer_still(self, earlier, tile, best, depth)
+      }
+
+      best = tile
+    }
   }
 
   best
 }
 
 // A tile that's m from the midpoint, and r to the right of the spine, is √(m² − 2 r depth + depth²)
-// from the center.
+// from the center. Unlike `is_nearer`, this can't overflow, so a claim can ask it of any tile.
+pub spec fn Spine.lies_nearer(self, tile: Tile, other: Tile, depth: Int) -> Bool {
+  root_below(
+    @reach(tile) - @reach(other),
+    @heading.east * @heading.east + @heading.south * @heading.south,
+    @lean(tile, depth) - @lean(other, depth),
+  )
+}
+
 fn Spine.is_nearer(self, tile: Tile, other: Tile, depth: Int) -> Bool {
+  claim result == @lies_nearer(tile, other, depth)
+
   is_root_below(
     @offset_to(tile).length_squared() - @offset_to(other).length_squared(),
     @heading.length_squared(),
@@ -40,5 +65,7 @@ fn Spine.rightward(self, tile: Tile) -> Int {
 
 // Says whether factor × √square < limit, by squaring both sides and keeping their signs.
 fn is_root_below(factor: Int, square: Int, limit: Int) -> Bool {
+  claim result == root_below(factor, square, limit)
+
   i128(factor) * factor.abs() * square < i128(limit) * limit.abs()
 }
