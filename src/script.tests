@@ -346,3 +346,17 @@ test "a mistake in gathering a company is explained" {
   )
   expect complaint(sisters + source) == "7: {expected}"
 }
+
+test "a list of names isn't silently miscounted" {
+  (women, expected) = each(
+    ("Ina & Oda", `"&" has no letter in it, so it can't be a name.`),
+    ("A, B and C", `"A" is a word that doesn't matter, so it can't be a name.`),
+  )
+  expect complaint(
+    opening + """
+      Grandmothers {women} come out at 1,1, and take 1 beat a step.
+      Gather {women} as the sisters.
+      Sisters, set off 10 beats apart, and walk 3 south!
+      """
+  ) == "3: {expected}"
+}
