@@ -200,3 +200,14 @@ test "only two, four or eight can fan out, and the rest are refused at that erra
   expect outcome(star + "G2, follow the star!\nWeavers, come home, and follow the ray, in pairs!")
     .starts_with("beat")
 }
+
+test "a name may have a hyphen, or be in any script" {
+  expect outcome("""
+    The yard is 9 by 9.
+    The storm comes from the west.
+    Grandmothers Mary-Ann and 春 come out at 1,1, and take 1 beat a step.
+    Gather Mary-Ann and 春 as a pair.
+    Pair, set off 10 beats apart, and walk 3 south!
+    """)
+    == "beat  6: Mary-Ann is indoors\nbeat 16: 春 is indoors"
+}

@@ -360,3 +360,68 @@ test "a list of names isn't silently miscounted" {
       """
   ) == "3: {expected}"
 }
+
+const good_names = ["Edda", "Mary-Ann", "春", "Å", "Ω", "Aa", "B", "&c", "G1", "-a"]
+const letterless_names = ["&", "+", "-", "—", "/", "&&", "-1", "٣", "👵", "\u{301}", "\u{a0}"]
+const articles = ["A", "a"]
+
+fn expected_complaint(line: Int, names: [Str]) -> Text {
+  bad = names.first_where(name => not good_names.has(name)) else return "nothing is wrong"
+  reason = if articles.has(bad) { "is a word that doesn't matter" } else { "has no letter in it" }
+  "{line}: \"{bad}\" {reason}, so it can't be a name."
+}
+
+test "each name that's introduced becomes one woman, or else the first bad one is refused" {
+  var women: List<Str> = copy good_names[..each(0..=2)]
+  women.insert(
+    each(0..=women.size),
+    each(each(good_names[2..], letterless_names[..], articles[..])),
+  )
+  listed = women.join(each(" ", ", ", " and ", ". Then "))
+  source = opening
+    + if women.size == 1 {
+      "Grandmother {listed} comes out at 1,1, and takes 1 beat a step."
+    } else {
+      "Grandmothers {listed} come out at 1,1, and take 1 beat a step."
+    }
+
+  expect complaint(source) == expected_complaint(3, women)
+  if women.all(name => good_names.has(name)) {
+    expect read(source).grandmother_names.entries.map(it => it.name).join("|") == women.join("|")
+    expect read(source).grandmothers.size == women.size
+  }
+}
+
+test "\"a\" is refused anywhere among the women who are gathered" {
+  var women: List<Str> = ["Edda", "B"]
+  women.insert(each(0..=2), each(articles))
+  expect complaint(
+    opening + """
+      Grandmothers Edda, B and {each("Oda", "As", "Gather")} come out at 1,1, and take 1 beat a step.
+      Gather {women.join(each(" ", ", ", " and "))} as a pair.
+      """
+  ) == expected_complaint(4, women)
+}
+
+test "a number isn't a name either" {
+  expect complaint(opening + "Grandmother 7 comes out")
+    == `3: I expected a name for the grandmother, but found "7".`
+  expect complaint(opening + "Grandmothers Ina, 7 and Oda come out")
+    == `3: I expected "come out at", but found "7".`
+}
+
+test "elsewhere \"a\" doesn't matter, and only a woman's name needs a letter" {
+  name = each("Tove", "As", "Gather", "Grandmothers")
+  script = read(
+    opening + """
+      Spread a *, a square, 1 by 1, at 1,1.
+      A grandmother {name} comes a out at a 1,1, and takes 1 beat a step.
+      A grandmothers Ina and Oda come out a at 1,1, and take 1 beat a step.
+      A gather Ina and {name} as a pair a.
+      Gather Ina and Oda as a &.
+      A {name}, a fetch a *!
+      """
+  )
+  expect script.companies == [[1, 0], [1, 2]]
+  expect script.calls.map(call => call.called) == [:grandmother(0)]
+}
