@@ -55,6 +55,7 @@ None.
 - In one beat, the timetable lists the lifts in the order that the mats were spread, and one stack's in
   the order that they're checked. The homecomings follow.
 - A mat or a route may share a company's name. A grandmother may not, whichever is named first.
+- Only a grandmother's name needs a letter. A mat, a weave, a route or a company can be called `*`.
 - `Gather` and `Grandmothers` can still be names. If a woman or a company has one of them, a line that
   begins with it is a call when an errand's first word comes next.
 - In a route, the women who wait for each other, fan out or pair off are those of the call that led

@@ -1,6 +1,7 @@
 // Reads a program. What it says is checked here, and whether it can be done is checked in evening.
 part calls, weaving
 
+import unicode
 import ./bearing { Bearing }
 import ./ground { Direction, Side, Tile, Yard }
 import ./journey { Pace }
@@ -111,6 +112,7 @@ fn read_storm(edit line: Line) -> Storm {
 
 // Grandmother Ina comes out at 20,30, and takes 2 beats a step.
 fn Script.read_grandmother(edit self, edit line: Line) {
+  line.refuse_article()
   name = @introduce_grandmother(edit line)
   line.demand("comes out at")
   @grandmothers.push(read_door_and_pace(edit line, @yard, name, "takes"))
@@ -118,6 +120,7 @@ fn Script.read_grandmother(edit self, edit line: Line) {
 
 // Grandmothers Ina and Oda come out at 20,30, and take 2 beats a step.
 fn Script.read_grandmothers(edit self, edit line: Line) {
+  line.refuse_article()
   var introduced = List<Text>()
   while not line.eat("come out at") {
     if line.is_done() or line.is_at_number() or line.is_at("comes out at") {
@@ -137,7 +140,12 @@ fn Script.read_grandmothers(edit self, edit line: Line) {
 
 fn Script.introduce_grandmother(edit self, edit line: Line) -> Text {
   name = @grandmother_names.introduce(edit line)
+  if not name.chars.any(unicode.is_letter) {
+    fail line.mistake("\"{name}\" has no letter in it, so it can't be a name.")
+  }
+
   @company_names.check_unused(name, line)
+  line.refuse_article()
   name
 }
 
@@ -168,12 +176,15 @@ fn Script.read_company(edit self, edit line: Line) {
   // If a woman is called As, the "as" that ends the list is the one before the line's last word.
   is_as_a_name = @grandmother_names.find("as") is not none
   var company = Set<Int>()
+  line.refuse_article()
   while (is_as_a_name and line.words_left() > 2) or not line.eat("as") {
     if line.is_done() { fail line.lacks(`"as" and a name for the company`) }
     grandmother = @grandmother_names.look_up(edit line)
     if not company.add(grandmother) {
       fail line.mistake("{@grandmother_names.name(grandmother)} can't be in one company twice.")
     }
+
+    line.refuse_article()
   }
 
   if company.size < 2 {

@@ -6,7 +6,7 @@ pub data Mistake { line: Int, explanation: Text }
 
 pub const max_number = 1_000_000
 
-// These only make a line read well, so they mean nothing wherever they stand.
+// These only make a line read well, so they mean nothing. But see `refuse_article`.
 const courtesies = ["the", "a", "and", "then", "please"]
 
 const stops = [".", "!", "?", ":", ";", "…"]
@@ -16,8 +16,12 @@ pub type Line {
   pub readonly text: Text,
   is_indented: Bool,
   words: List<Text>,
+  articles: List<Article>,
   next: Size = 0,
 }
+
+// An "A" or an "a" that was left out, and how many of the line's words come before it.
+data Article { word: Text, place: Size }
 
 // A line, and the indented lines under it.
 pub data Paragraph { head: Line, body: List<Line> = [] }
@@ -43,12 +47,8 @@ fn lines(source: [u8]) -> List<Line> {
     text = bytes.utf8() else fail Mistake { line: number, explanation: "This isn't UTF-8 text." }
     said = without_comment(text)
     if said.is_blank() { continue }
-    found.push(Line {
-      number,
-      text: said.trim(),
-      is_indented: said[0].is_space(),
-      words: split_words(said),
-    })
+    (words, articles) = split_words(said)
+    found.push(Line { number, text: said.trim(), is_indented: said[0].is_space(), words, articles })
   }
 
   found
@@ -59,7 +59,7 @@ fn lines(source: [u8]) -> List<Line> {
 pub fn begins_with(start: [u8], phrase: Str, is_whole_file: Bool) -> Bool? {
   text = without_mark(if is_whole_file { start } else { start.trim_partial_char() }).utf8_lossy()
   var found = List<Text>()
-  for line in text.split('\n') { found.append(split_words(without_comment(line))) }
+  for line in text.split('\n') { found.append(split_words(without_comment(line)).0) }
 
   for at, wanted in phrase.words().list() {
     word = found.get(at) else return if is_whole_file { false } else { none }
@@ -77,14 +77,15 @@ fn without_mark(source: [u8]) -> [u8] { source.strip_prefix("\u{feff}") else sou
 
 fn without_comment(line: Str) -> Str { line.cut('#').0 }
 
-fn split_words(text: Str) -> List<Text> {
-  var words = List<Text>()
+fn split_words(text: Str) -> (List<Text>, List<Article>) {
+  var words = List<Text>(), articles = List<Article>()
   for piece in text.replace(",", " ").words() {
     word = without_stops(piece)
     if not word.is_empty() and not courtesies.has(word.lower_ascii()) { words.push(word) }
+    if word is "A" | "a" { articles.push(Article { word, place: words.size }) }
   }
 
-  words
+  (words, articles)
 }
 
 // A stop anywhere but at the end is kept, so that "2.5" and ".5" aren't read as whole numbers.
@@ -164,4 +165,12 @@ pub fn Line.read_name(edit self, what: Str) -> Text {
   if @is_done() or @is_at_number() { fail @lacks(what) }
   @next += 1
   @words[@next - 1]
+}
+
+// Fails if an "a" was left out just here. In a list of names, it was probably meant as one.
+pub fn Line.refuse_article(self) {
+  article = @articles.get(@articles.partition_point(it => it.place < @next)) else return
+  if article.place == @next {
+    fail @mistake("\"{article.word}\" is a word that doesn't matter, so it can't be a name.")
+  }
 }
