@@ -244,3 +244,24 @@ test "a stretched mat's weave is laid from halfway between its tips, wherever it
     (it.column - halfway.column) % 3 == 0 and (it.row - halfway.row) % 3 == 0
   })
 }
+
+// Floods the tiles from the first, by sides and corners.
+fn is_one_piece(tiles: [Tile]) -> Bool {
+  var dry = Set.of(tiles[1..]), edge: List<Tile> = [tiles[0]]
+  while edge.pop() is some(wet) {
+    for way in ground.Direction.all {
+      next = wet.plus(way.times(1))
+      if dry.swap_remove(next) { edge.push(next) }
+    }
+  }
+
+  dry.is_empty()
+}
+
+test "a slanting crescent's horns aren't cut off" {
+  layout = each(
+    Layout.stretched(tile(10, 8), tile(12, 9), 9),
+    Layout.stretched(tile(25, 25), tile(29, 30), 14),
+  )
+  expect spread(:crescent, layout) is some(mat) and is_one_piece(mat.tiles)
+}
