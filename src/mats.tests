@@ -265,3 +265,23 @@ test "a slanting crescent's horns aren't cut off" {
   )
   expect spread(:crescent, layout) is some(mat) and is_one_piece(mat.tiles)
 }
+
+test "a mat with no weave is one piece, with both its tips, at any slant" {
+  shape = each(Shape.all)
+  (width, reach) = each((1, 9), (2, 9), (9, 6), (14, 6), (25, 6), (150, 3))
+  for east in -reach..=reach {
+    for south in -reach..=reach {
+      (from, to) = (tile(0, 0), tile(east, south))
+      mat = spread(shape, :stretched(from, to, width)) else panic("it covers nothing")
+      expect is_one_piece(mat.tiles) and mat.tiles.has(from) and mat.tiles.has(to)
+    }
+  }
+}
+
+test "an upright mat is one piece too, however deep" {
+  (shape, rows) = (each(Shape.all), each(1, 2, 9, 104, 300))
+  for columns in 1..=21 {
+    expect spread(shape, :upright(tile(0, 0), columns, rows)) is some(mat)
+      and is_one_piece(mat.tiles)
+  }
+}
