@@ -19,6 +19,7 @@ None.
 10. A mat that's fetched at beat N is lifted at exactly beat N.
 11. Saving never replaces a file that begins as a program does.
 12. A mat's middle is a strand nearest its center, however it was spread.
+13. A mat with no weave is one piece, where touching at a corner counts.
 
 ## Other rules
 - A mat that nobody fetches is refused, at the line that spread it. So is what's left of a stack, and
@@ -48,6 +49,8 @@ None.
   does an even width that's stretched along a row or a column, unless the mat is a crescent.
 - A mat covers the tiles whose centers are inside its shape, so a curved one can be a little narrower
   than its size. A square, round or leaf mat always covers the line from tip to tip.
+- Where that would leave a mat in pieces, as at a deep crescent's horns or a very wide leaf's edges, it
+  also covers a straight line of tiles across each gap. A weave is laid on after that.
 - Errands are checked as written, each for the whole company in order before the next. A `fetch` is
   one errand, with or without a beat, and a route's errands are taken one at a time, like a call's.
 - If a mat or a stack is lifted once too often, the latest lift in time is refused. In a tie, it's the

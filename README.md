@@ -76,7 +76,8 @@ ground one tile downwind.
 The shapes are `square`, `round`, `leaf` and `crescent`. Any of them can lie upright `at` a tile, or
 stretch `from` one tip `to` the other. A crescent bows to the right of that line. `opposite` mirrors
 a mat from west to east, across the yard. In a weave, `x` is a strand and `.` lets the rain through.
-Mats may overlap, and every mat has to be fetched.
+A mat with no weave is one piece, though its tiles may touch only at a corner. Mats may overlap, and
+every mat has to be fetched.
 
 A mat's *middle*, where she goes to fetch it, is the strand nearest its center. In a tie, it's the
 northmost, and then the westmost. The center is halfway along the mat and halfway across its width, as
@@ -221,7 +222,8 @@ The compiler checks that drawing uses no clock, file or source of chance, so a p
 same picture.
 
 Only tested:
-- Reading the language, and the mats' shapes and heights.
+- Reading the language, and the mats' shapes and heights. That includes that a mat with no weave is one
+  piece.
 - Where a mat's center is, which strand wins a tie for its middle, and that `opposite` mirrors it.
 - The explanations' words and numbers, such as the soonest beat at which she could reach a mat.
 - That a program with no mistake in it gets its picture. That includes that a whole fetch or route is

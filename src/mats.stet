@@ -1,5 +1,6 @@
 // Which tiles a mat covers.
 import ./ground { Offset, Side, Tile, Yard }
+import ./pieces
 import ./spines { Spine }
 
 pub const max_height = 1000
@@ -53,8 +54,10 @@ pub fn spread(shape: Shape, layout: Layout, weave: Weave = solid) -> Mat? {
 
   frame = Frame.of(shape, layout)
   anchor = layout.anchor()
-  tiles = frame.nearby_tiles()
-    .filter(tile => frame.covers(shape, tile) and weave.has_strand(anchor, tile))
+  var unwoven = frame.nearby_tiles()
+  unwoven.retain(tile => frame.covers(shape, tile))
+  pieces.join(edit unwoven, frame.spine.heading)
+  tiles = unwoven.filter(tile => weave.has_strand(anchor, tile))
   middle = try frame.spine.nearest(tiles, shape.center_depth(frame.width))
   Mat { tiles, middle }
 }

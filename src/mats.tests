@@ -285,3 +285,50 @@ test "an upright mat is one piece too, however deep" {
       and is_one_piece(mat.tiles)
   }
 }
+
+test "a horn is joined to its own root, and not across the hollow" {
+  mat = spread(:crescent, :stretched(tile(4, 2), tile(6, 3), 10)) else panic("it covers nothing")
+  horns = Mat { ..mat, tiles: mat.tiles.filter(it => it.row <= 5) }
+  expect sketch(horns) == """
+    ...x.....
+    ...x..x..
+    ..x..x...
+    ..x.xx...
+    ..xxx....
+    """
+}
+
+test "a whole crescent keeps its tiles, and a broken one only gains a few along its horns" {
+  width = each(1, 4, 9, 10, 14, 25, 40)
+  for east in -7..=7 {
+    for south in -7..=7 {
+      layout = Layout.stretched(tile(0, 0), tile(east, south), width)
+      frame = Frame.of(:crescent, layout)
+      inside = frame.nearby_tiles().filter(it => frame.covers(:crescent, it))
+      mat = spread(:crescent, layout) else panic("it covers nothing")
+      expect mat.tiles.filter(it => inside.has(it)) == inside
+
+      gained = mat.tiles.filter(it => not inside.has(it))
+      expect gained.is_empty() == is_one_piece(inside) and gained.size <= width / 3
+      for new in gained {
+        // A horn that breaks is under a tile thick, and this is within half a tile of that.
+        (x, y) = (F64(new.column) - frame.x, F64(new.row) - frame.y)
+        depth = y * frame.spine_east - x * frame.spine_south
+        edge = frame.length / 2.0 * (1.0 - (depth - 0.5) / F64(width - 1)).sqrt()
+        expect ((x * frame.spine_east + y * frame.spine_south).abs() - edge).abs() < 1.5
+
+        // A mat that fitted in its yard still does.
+        expect inside.any(it => it.column <= new.column)
+          and inside.any(it => it.column >= new.column)
+        expect inside.any(it => it.row <= new.row) and inside.any(it => it.row >= new.row)
+      }
+    }
+  }
+}
+
+test "an upright crescent's two horns are joined alike" {
+  columns = each(14, 15, 20, 21)
+  mat = spread(:crescent, :upright(tile((columns + 1) / 2, 500), columns, each(110, 1000)))
+    else panic("it covers nothing")
+  expect Set.of(mat.mirrored(Yard { columns, rows: 1000 }).tiles) == Set.of(mat.tiles)
+}
