@@ -154,6 +154,23 @@ test "stretched mats are fetched by the strands nearest their centers" {
       """
 }
 
+test "a slanting plank has no nick in its right edge, and no bump on its left" {
+  plank = """
+    The yard is 50 by 45.
+    The storm comes from the west.
+    Spread the plank, square, 4 wide, from 10,10 to 42,34.
+    Grandmother Ina comes out at 32,45, and takes 1 beat a step.
+
+    """
+  expect tell_times(plank + "Ina, walk to 32,29, and lift the plank!")
+    == "beat 16: Ina lifts the plank (line 5)\nbeat 32: Ina is indoors\n"
+  refusal = tell_times(plank + "Ina, walk to 32,24, and lift the plank!") catch mistake {
+    "{mistake.line}: {mistake.explanation}"
+  }
+
+  expect refusal.starts_with("5: Ina can't lift the plank")
+}
+
 test "a pair's picture shows where they parted, waited and rolled their mats up" {
   picture = draw("""
     The yard is 5 by 2.
