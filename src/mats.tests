@@ -332,3 +332,29 @@ test "an upright crescent's two horns are joined alike" {
     else panic("it covers nothing")
   expect Set.of(mat.mirrored(Yard { columns, rows: 1000 }).tiles) == Set.of(mat.tiles)
 }
+
+// A tile's center can only be exactly on an edge if the slant has a whole length, as these do.
+test "a slanting square covers the tiles inside it and on its right edge, and no others" {
+  (run, rise, length) =
+    each((3, 4, 5), (4, 3, 5), (5, 12, 13), (12, 5, 13), (15, 8, 17), (20, 21, 29))
+  (east, south) = (run * each(1, -1), rise * each(1, -1))
+  for times in [1, 3, 8] {
+    for width in [1, 2, 4, 5, 6, 10] {
+      var expected = List<Tile>()
+      for row in min(0, south * times) - width..=max(0, south * times) + width {
+        for column in min(0, east * times) - width..=max(0, east * times) + width {
+          // These are in units of which a half tile has `length`.
+          along = 2 * (column * east + row * south)
+          right = 2 * (row * east - column * south)
+          is_alongside = -length < along < (2 * times * length + 1) * length
+          if is_alongside and -width * length < right <= width * length {
+            expected.push(tile(column, row))
+          }
+        }
+      }
+
+      layout = Layout.stretched(tile(0, 0), tile(east * times, south * times), width)
+      expect spread(:square, layout)?.tiles == expected
+    }
+  }
+}
