@@ -49,8 +49,10 @@ None.
   does an even width that's stretched along a row or a column, unless the mat is a crescent.
 - A mat covers the tiles whose centers are inside its shape, so a curved one can be a little narrower
   than its size. A square, round or leaf mat always covers the line from tip to tip.
-- Where that would leave a mat in pieces, as at a deep crescent's horns or a very wide leaf's edges, it
-  also covers a straight line of tiles across each gap. A weave is laid on after that.
+- Looking from a slanting square's first tip to its second, a tile whose center is exactly on the right
+  edge is covered, and one on the left edge isn't.
+- Where a mat would be in pieces, as at a deep crescent's horns or a very wide leaf's edges, it also
+  covers a straight line of tiles across each gap. A weave is laid on after that.
 - Errands are checked as written, each for the whole company in order before the next. A `fetch` is
   one errand, with or without a beat, and a route's errands are taken one at a time, like a call's.
 - If a mat or a stack is lifted once too often, the latest lift in time is refused. In a tie, it's the

@@ -162,7 +162,7 @@ fn Frame.covers(self, shape: Shape, tile: Tile) -> Bool {
   width = F64(@width)
   swell = (width - 1.0) * fullness
   match shape {
-    :square => -width / 2.0 < rightward <= width / 2.0
+    :square => @spine.is_in_band(tile, @width)
     // It's never thinner than a tile, or a narrow one would break up toward its tips.
     :round => rightward.abs() <= max(width * fullness.sqrt(), 1.0) / 2.0
     :leaf => rightward.abs() <= (swell + 1.0) / 2.0

@@ -8,6 +8,13 @@ import ./ground { Offset, Tile }
 // toward the second tip, and may be of any length but 0.
 pub data Spine { x: Int, y: Int, heading: Offset }
 
+// Says whether the tile is in a band of this width that has the spine down its middle. The band's
+// right edge is part of it, and its left edge isn't.
+pub fn Spine.is_in_band(self, tile: Tile, width: Int) -> Bool {
+  (rightward, square) = (@rightward(tile), @heading.length_squared())
+  is_root_below(-width, square, rightward) and not is_root_below(width, square, rightward)
+}
+
 // Finds the tile that's nearest the center, which is `depth` half tiles to the right of the spine's
 // midpoint. In a tie, it's the first.
 pub fn Spine.nearest(self, tiles: [Tile], depth: Int) -> Tile? {
