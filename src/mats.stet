@@ -54,10 +54,9 @@ pub fn spread(shape: Shape, layout: Layout, weave: Weave = solid) -> Mat? {
 
   frame = Frame.of(shape, layout)
   anchor = layout.anchor()
-  var unwoven = frame.nearby_tiles()
-  unwoven.retain(tile => frame.covers(shape, tile))
-  pieces.join(edit unwoven, frame.spine.heading)
-  tiles = unwoven.filter(tile => weave.has_strand(anchor, tile))
+  var tiles = frame.covered_tiles(shape)
+  pieces.join(edit tiles, frame.spine.heading)
+  if weave != solid { tiles = tiles.filter(tile => weave.has_strand(anchor, tile)) }
   middle = try frame.spine.nearest(tiles, shape.center_depth(frame.width))
   Mat { tiles, middle }
 }
@@ -133,14 +132,15 @@ fn Frame.new(spine: Spine, length: F64, width: Side) -> Frame {
   }
 }
 
-// Lists a rectangle of tiles that holds the whole shape, in reading order.
-fn Frame.nearby_tiles(self) -> List<Tile> {
+// Searches a rectangle that holds the whole shape, in reading order.
+fn Frame.covered_tiles(self, shape: Shape) -> List<Tile> {
   half_columns = @spine_east.abs() * @length / 2.0 + @spine_south.abs() * F64(@width)
   half_rows = @spine_south.abs() * @length / 2.0 + @spine_east.abs() * F64(@width)
   var tiles = List<Tile>()
   for row in whole(@y - half_rows)..=whole(@y + half_rows) {
     for column in whole(@x - half_columns)..=whole(@x + half_columns) {
-      tiles.push(Tile { column, row })
+      tile = Tile { column, row }
+      if @covers(shape, tile) { tiles.push(tile) }
     }
   }
 

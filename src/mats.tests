@@ -304,7 +304,7 @@ test "a whole crescent keeps its tiles, and a broken one only gains a few along 
     for south in -7..=7 {
       layout = Layout.stretched(tile(0, 0), tile(east, south), width)
       frame = Frame.of(:crescent, layout)
-      inside = frame.nearby_tiles().filter(it => frame.covers(:crescent, it))
+      inside = frame.covered_tiles(:crescent)
       mat = spread(:crescent, layout) else panic("it covers nothing")
       expect mat.tiles.filter(it => inside.has(it)) == inside
 

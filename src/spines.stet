@@ -11,8 +11,9 @@ pub data Spine { x: Int, y: Int, heading: Offset }
 // Says whether the tile is in a band of this width that has the spine down its middle. The band's
 // right edge is part of it, and its left edge isn't.
 pub fn Spine.is_in_band(self, tile: Tile, width: Int) -> Bool {
-  (rightward, square) = (@rightward(tile), @heading.length_squared())
-  is_root_below(-width, square, rightward) and not is_root_below(width, square, rightward)
+  rightward = @rightward(tile)
+  edge_squared = width * width * @heading.length_squared()
+  -edge_squared < rightward * rightward.abs() <= edge_squared
 }
 
 // Finds the tile that's nearest the center, which is `depth` half tiles to the right of the spine's
