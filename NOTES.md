@@ -1,7 +1,10 @@
 # Notes
 
 ## Open questions
-None.
+- Is rule 13 meant for every shape? It's taken so, which also adds tiles to a very deep upright crescent,
+  or a very wide slanting leaf, that would be in pieces.
+- Should `The`, `And`, `Then` or `Please` be refused as a woman's name, as `A` is? Each is left out of a
+  list without a word, since rule 9 forbids refusing it.
 
 ## What must always hold
 1. A tile is wetted for exactly the beats that it lay uncovered under the storm. Nothing but rain
@@ -14,8 +17,8 @@ None.
 7. The same program always makes the same picture.
 8. A company leaves exactly the picture that its women would leave if each had her own mat, errands
    and waits written out.
-9. A program that an earlier version drew gives the same picture and timetable, unless that version
-   broke one of the rules below in drawing it.
+9. A program that an earlier version drew gives the same picture and timetable, except where the
+   rules for women's names, a mat's middle, a mat in one piece or a slanting square's edges say otherwise.
 10. A mat that's fetched at beat N is lifted at exactly beat N.
 11. Saving never replaces a file that begins as a program does.
 12. A mat's middle is a strand nearest its center, however it was spread.
