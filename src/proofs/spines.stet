@@ -28,8 +28,6 @@ pub proof fn nearer_means_nearer(spine: Spine, tile: Tile, other: Tile, depth: I
   claim spine.lies_nearer(tile, other, depth)
     == (spine.distance_squared(tile, depth, length) < spine.distance_squared(other, depth, length))
 
-  distance_expands(spine, tile, depth, length)
-  distance_expands(spine, other, depth, length)
   whole_root(
     spine.reach(tile) - spine.reach(other),
     length,
@@ -44,19 +42,9 @@ spec fn Spine.distance_squared(self, tile: Tile, depth: Int, length: Int) -> Int
   east * east + south * south
 }
 
-proof fn distance_expands(spine: Spine, tile: Tile, depth: Int, length: Int) {
-  claim spine.distance_squared(tile, depth, length)
-    == length * (spine.reach(tile) * length - spine.lean(tile, depth)) + depth * depth * (
-      spine.heading.east * spine.heading.east + spine.heading.south * spine.heading.south
-    )
-}
-
 proof fn whole_root(factor: Int, root: Int, limit: Int) {
   require root > 0
   claim root_below(factor, root * root, limit) == (root * (factor * root - limit) < 0)
-
-  if factor * root < limit { squares_in_order(factor * root, limit) }
-  if limit < factor * root { squares_in_order(limit, factor * root) }
 }
 
 proof fn nearer_still(spine: Spine, a: Tile, b: Tile, c: Tile, depth: Int) {
@@ -101,8 +89,6 @@ proof fn shortfalls_add(a: Int, b: Int, c: Int, d: Int, s: Int) {
   }
 
   if a * a * s < signed_square(b) and c * c * s <= signed_square(d) {
-    prove a * a * s >= 0 and c * c * s >= 0
-    prove b >= 0 and d >= 0
     products_in_order(a * a * s, b * b, c * c * s, d * d)
     roots_in_order(a * c * s, b * d)
   }
@@ -115,12 +101,7 @@ proof fn excesses_add(a: Int, b: Int, c: Int, d: Int, s: Int) {
   }
 
   if a * a * s > signed_square(b) and c * c * s >= signed_square(d) {
-    prove a * a * s >= 0 and c * c * s >= 0 and a * c * s >= 0
-    if b < 0 {
-      squares_in_order(b + d, d)
-    } else if d < 0 {
-      squares_in_order(b + d, b)
-    } else {
+    if b >= 0 and d >= 0 {
       products_in_order(b * b, a * a * s, d * d, c * c * s)
       roots_in_order(b * d, a * c * s)
     }
@@ -130,11 +111,6 @@ proof fn excesses_add(a: Int, b: Int, c: Int, d: Int, s: Int) {
 proof fn products_in_order(a: Int, b: Int, c: Int, d: Int) {
   require 0 <= a <= b, 0 <= c <= d
   claim a * c <= b * d
-}
-
-proof fn squares_in_order(a: Int, b: Int) {
-  require a < b
-  claim signed_square(a) < signed_square(b)
 }
 
 proof fn roots_in_order(a: Int, b: Int) {
