@@ -105,7 +105,7 @@ spread `opposite` a stack is as high, unless it gives its own height.
 Her name needs at least one letter, of any script, so `&` is refused. It's one word, so write
 `Mary-Ann`: in a list, `Mary Ann` is two women. `A` or `a` can't be a name, and is refused among the
 women's names in a `Grandmother`, `Grandmothers` or `Gather` line. Elsewhere it doesn't matter, as in
-`Gather Ina and Oda as a pair`.
+`Gather Ina and Oda as a pair`. `The`, `And`, `Then` and `Please` don't matter in a list of names either.
 
 Her door is a tile on the edge of the yard. All the grandmothers start at beat 0 and work at the
 same time. Each does her own errands in order, carries one mat at a time, and comes home when she's
