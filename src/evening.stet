@@ -1,4 +1,6 @@
 // Carries out a script's errands, or explains the one that can't be done.
+part refusals
+
 import ./bearing { Bearing }
 import ./ground { Offset }
 import ./journey { Journey, Obstacle }
@@ -136,18 +138,6 @@ proof fn lifts_are_kept(earlier: Journey, later: Journey) {
   claim every i in 0..later.stances.size { later.lifted(i) == earlier.lifted(i) }
 }
 
-fn left_out(plan: Script, mat: Int, lifted: Int) -> Mistake {
-  entry = plan.mat_names.entries[mat]
-  height = plan.mats[mat].height
-  left = height - lifted
-  what = if height == 1 { "the" } else { "{left.with_noun("mat", "mats")} of the" }
-  they_are = if left == 1 { "it's" } else { "they're" }
-  Mistake {
-    line: entry.line,
-    explanation: "Nobody fetches {what} {entry.name}, so {they_are} left out in the rain.",
-  }
-}
-
 fn Chores.answer(edit self, call: Call) {
   proved require is_tallied(@journeys, @lifts)
   claim if succeeds { is_tallied(@journeys, @lifts) }
@@ -165,7 +155,7 @@ fn Chores.answer(edit self, call: Call) {
 
   @run(places, call.errands, call.line) catch TooDeep(_) {
     doing = Doing { grandmother: women[0], line: call.line, call_line: call.line }
-    fail @refusal(doing, "can't keep track of so many routes, each inside another")
+    fail @too_deep(doing)
   }
 }
 
@@ -303,6 +293,10 @@ fn Chores.perform(edit self, doing: Doing, act: Act, place: Place, all_come: Int
     }
   }
 
+  if act is :follow(_, manner) and not manner.suits(place.company_size) {
+    fail @cannot_fan_out(doing, place.company_size)
+  }
+
   edit her = @journeys[doing.grandmother]
   stances_before = her.stances.size
   match act {
@@ -317,22 +311,14 @@ fn Chores.perform(edit self, doing: Doing, act: Act, place: Place, all_come: Int
     :wait_to_reach(mat, beat) => her.wait_to_reach(mat, beat)
     :set_off(apart) => her.wait_until(all_come + place.rank * apart)
     :come_home => her.come_home()
-    // The route's own errands come next.
-    :follow(_, manner) => if not manner.suits(place.company_size) {
-      fail Obstacle.cannot_fan_out(place.company_size)
-    }
+    :follow(_, _) => {}  // The route's own errands come next.
   } catch obstacle {
-    fail @refusal(doing, explain(@plan, obstacle, her))
+    fail @hindered(doing, obstacle)
   }
 
   (stance, beat) = (her.stances.size - 1, her.now().beat)
   @effort += max(her.stances.size - stances_before, 1)
-  if @effort > max_effort {
-    fail @refusal(
-      doing,
-      "can't go on, since an evening has room for only a million steps and errands",
-    )
-  }
+  if @effort > max_effort { fail @out_of_room(doing) }
 
   if act is :lift(mat) { @note_lift(mat, Lift { by: doing, stance, beat }) }
 }
@@ -394,13 +380,7 @@ fn Chores.note_lift(edit self, mat: Int, lift: Lift) {
   if stack.size == height {
     var lifts = stack + [lift]
     late = lifts.remove(latest(lifts))
-    last = lifts[latest(lifts)]
-    what = if height == 1 { "it" } else { "the last of the {height}" }
-    fail @refusal(
-      late.by,
-      "can't lift the {@plan.mat_names.name(mat)} at beat {late.beat}, because "
-        + "{@name(last.by)} lifted {what} at beat {last.beat}, on line {last.by.line}",
-    )
+    fail @already_lifted(mat, late, lifts[latest(lifts)])
   }
 
   @lifts[mat].push(lift)
@@ -422,31 +402,5 @@ pub fn latest(lifts: [Lift]) -> Int {
 spec fn is_latest(lifts: [Lift], at: Int) -> Bool {
   0 <= at < lifts.size and every i, other in lifts {
     other.beat < lifts[at].beat or (other.beat == lifts[at].beat and i <= at)
-  }
-}
-
-fn Chores.name(self, doing: Doing) -> Str { @plan.grandmother_names.name(doing.grandmother) }
-
-// `predicate` is what follows her name in the sentence.
-fn Chores.refusal(self, doing: Doing, predicate: Str) -> Mistake {
-  var explanation = "{@name(doing)} {predicate}."
-  if doing.line != doing.call_line { explanation += " She was called on line {doing.call_line}." }
-  Mistake { line: doing.line, explanation }
-}
-
-fn explain(plan: Script, obstacle: Obstacle, her: Journey) -> Text {
-  now = her.now()
-  match obstacle {
-    :fence(beyond) => "can't walk from {now.tile} to {beyond}, which is past the fence"
-    :out_of_reach(mat) =>
-      "can't lift the {plan.mat_names.name(mat)}, because she hasn't reached it. "
-        + "She's at {now.tile}, and its middle strand was laid at {plan.mats[mat].middle}"
-    :arms_full(held) => "can't lift a mat while she's carrying the {plan.mat_names.name(held)}"
-    :empty_handed => "has no mat in her hands"
-    :too_late(beat) => "can't wait until beat {beat}, because it's already beat {now.beat}"
-    :too_far(mat, beat, soonest) => "can't fetch the {plan.mat_names.name(mat)} at beat {beat}, "
-      + "because she can't reach its middle until beat {soonest}"
-    :cannot_fan_out(company_size) =>
-      "can't fan out in a company of {company_size}. That takes two, four or eight women"
   }
 }

@@ -19,7 +19,6 @@ pub type Obstacle =
   | empty_handed
   | too_late(beat: Int)
   | too_far(mat: Int, beat: Int, soonest: Int)
-  | cannot_fan_out(company_size: Int)
 
 pub type Journey {
   pub readonly yard: Yard,
