@@ -5,8 +5,12 @@ pub type Called = grandmother(Int) | company(Int)
 
 pub data Call { called: Called, line: Int, errands: List<Errand> }
 
-// An errand as it's written. That's one act, unless it's to fetch a mat.
-pub data Errand { line: Int, acts: List<Act> }
+pub data Errand { line: Int, task: Task }
+
+pub type Task = act(Act) | fetch(Fetch) | follow(route: Int, Manner)
+
+// `beat` is when she's to lift the mat, if the errand says.
+pub data Fetch { mat: Int, is_overhead: Bool, beat: Int? }
 
 pub data Leg { steps: Int, direction: Direction }
 
@@ -19,16 +23,8 @@ pub type Act =
   | unroll
   | wait(beats: Int)
   | wait_until(beat: Int)
-  | wait_to_reach(mat: Int, beat: Int)  // until a walk to the mat would end just at that beat
-  | set_off(beats_apart: Int)           // once the whole company has come to this errand
+  | set_off(beats_apart: Int)  // once the whole company has come to this errand
   | come_home
-  | follow(route: Int, Manner)
-
-// Returns the mat and the beat, if these are the acts of a fetch at a beat.
-pub spec fn timed_fetch(acts: [Act]) -> (Int, Int)? {
-  [:wait_to_reach(mat, beat), :walk_to_mat(goal), :lift(lifted), ..] = acts else return none
-  if goal == mat and lifted == mat { (mat, beat) } else { none }
-}
 
 // How a route is followed. Its turns are in eighths of a circle, clockwise.
 pub data Manner {
@@ -104,68 +100,61 @@ fn Script.read_route(edit self, edit paragraph: Paragraph) {
 fn Script.read_errands(self, edit line: Line) -> List<Errand> {
   var errands = List<Errand>(), last_mat: Int? = none
   loop {
-    errands.push(Errand { line: line.number, acts: @read_acts(edit line, edit last_mat) })
+    errands.push(Errand { line: line.number, task: @read_task(edit line, edit last_mat) })
     if line.is_done() { return errands }
   }
 }
 
-fn Script.read_acts(self, edit line: Line, edit last_mat: Int?) -> List<Act> {
+fn Script.read_task(self, edit line: Line, edit last_mat: Int?) -> Task {
   if line.eat("fetch") {
     mat = @read_mat_name(edit line, edit last_mat)
-    return read_fetch(edit line, mat)
+    return :fetch(read_fetch(edit line, mat))
   }
 
   if line.eat("walk to") {
-    if line.is_at_number() { return [:walk_to(read_tile(edit line, @yard))] }
-    return [:walk_to_mat(@read_mat_name(edit line, edit last_mat))]
+    if line.is_at_number() { return :act(:walk_to(read_tile(edit line, @yard))) }
+    return :act(:walk_to_mat(@read_mat_name(edit line, edit last_mat)))
   }
 
-  if line.eat("walk") { return [:walk(read_legs(edit line))] }
+  if line.eat("walk") { return :act(:walk(read_legs(edit line))) }
   if line.eat("follow") {
     route = @route_names.look_up(edit line)
     if route == @routes.size {
       fail line.mistake("A route can't follow itself, or it would never end.")
     }
 
-    return [:follow(route, read_manner(edit line))]
+    return :follow(route, read_manner(edit line))
   }
 
-  if line.eat("lift") { return [:lift(@read_mat_name(edit line, edit last_mat))] }
-  if line.eat("roll it up") { return [:roll_up] }
-  if line.eat("unroll it") { return [:unroll] }
-  if line.eat("come home") { return [:come_home] }
-  if line.eat("wait until") { return [:wait_until(read_which_beat(edit line))] }
+  if line.eat("lift") { return :act(:lift(@read_mat_name(edit line, edit last_mat))) }
+  if line.eat("roll it up") { return :act(:roll_up) }
+  if line.eat("unroll it") { return :act(:unroll) }
+  if line.eat("come home") { return :act(:come_home) }
+  if line.eat("wait until") { return :act(:wait_until(read_which_beat(edit line))) }
   if line.eat("wait for") {
     line.demand("each other")
-    return [:set_off(0)]
+    return :act(:set_off(0))
   }
 
   if line.eat("set off") {
     beats = read_beats(edit line)
     line.demand("apart")
-    return [:set_off(beats)]
+    return :act(:set_off(beats))
   }
 
-  if line.eat("wait") { return [:wait(read_beats(edit line))] }
+  if line.eat("wait") { return :act(:wait(read_beats(edit line))) }
   fail line.lacks(any_errand)
 }
 
 // overhead at beat 120
-fn read_fetch(edit line: Line, mat: Int) -> List<Act> {
-  // If a beat is read, these are the acts that evening proves to lift the mat at that beat.
-  claim if succeeds and last read_which_beat returned beat { timed_fetch(result) == (mat, beat) }
-
-  var acts: List<Act> = if line.eat("overhead") {
-    [:walk_to_mat(mat), :lift(mat), :come_home]
-  } else {
-    [:walk_to_mat(mat), :lift(mat), :roll_up, :come_home]
+fn read_fetch(edit line: Line, mat: Int) -> Fetch {
+  // If a beat is read, it's the one at which evening proves that the mat is lifted.
+  claim if succeeds and last read_which_beat returned beat {
+    result.mat == mat and result.beat == beat
   }
 
-  if line.eat("at") {
-    acts.insert(0, :wait_to_reach(mat, read_which_beat(edit line)))
-  }
-
-  acts
+  is_overhead = line.eat("overhead")
+  Fetch { mat, is_overhead, beat: if line.eat("at") { read_which_beat(edit line) } else { none } }
 }
 
 // beat 300

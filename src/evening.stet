@@ -4,7 +4,7 @@ part refusals
 import ./bearing { Bearing }
 import ./ground { Offset }
 import ./journey { Journey, Obstacle }
-import ./script { Act, Call, Errand, Leg, Manner, Script }
+import ./script { Act, Call, Errand, Fetch, Leg, Manner, Script }
 import ./words { Mistake }
 
 // A few lines of routes inside routes could otherwise ask for more steps than memory can hold.
@@ -15,7 +15,17 @@ pub data Doing { grandmother: Int, line: Int, call_line: Int }
 
 // A woman's place in the company that was called, and how its route is turned for her. One who's
 // called alone is a company of one. Ranks count from 0.
-data Place { grandmother: Int, rank: Int, company_size: Int, bearing: Bearing = Bearing {} }
+data Place {
+  grandmother: Int,
+  rank: Int,
+  company_size: Int,
+  call_line: Int,
+  bearing: Bearing = Bearing {},
+}
+
+fn Place.doing(self, line: Int) -> Doing {
+  Doing { grandmother: @grandmother, line, call_line: @call_line }
+}
 
 // `stance` is the first one in her journey at which she holds the mat.
 pub data Lift { by: Doing, stance: Int, beat: Int }
@@ -151,33 +161,57 @@ fn Chores.answer(edit self, call: Call) {
     grandmother: women[rank],
     rank,
     company_size: women.size,
+    call_line: call.line,
   })
 
-  @run(places, call.errands, call.line) catch TooDeep(_) {
-    doing = Doing { grandmother: women[0], line: call.line, call_line: call.line }
-    fail @too_deep(doing)
-  }
+  @run(places, call.errands) catch TooDeep(_) { fail @too_deep(places[0].doing(call.line)) }
 }
 
 // Each errand is done by the whole company, in order, before the next. So are those in a route.
-fn Chores.run(edit self, places: [Place], errands: [Errand], call_line: Int) {
+fn Chores.run(edit self, places: [Place], errands: [Errand]) {
   proved require is_tallied(@journeys, @lifts)
   claim if succeeds { is_tallied(@journeys, @lifts) }
   max_depth 200
 
   for errand in errands {
-    all_come = @last_to_come(places)
-    for place in places {
-      doing = Doing { grandmother: place.grandmother, line: errand.line, call_line }
-      @do_errand(doing, errand.acts, place, all_come)
-    }
-
-    if errand.acts is [:follow(route, manner)] {
-      for round in 0..manner.times {
-        @run(places.map(place => place.in_route(manner, round)), @plan.routes[route], call_line)
+    line = errand.line
+    match errand.task {
+      :act(act) => {
+        all_come = @last_to_come(places)
+        for place in places { @perform(place.doing(line), act, place, all_come) }
       }
+      :fetch(fetch) => for place in places { @fetch(place.doing(line), fetch, place) }
+      :follow(route, manner) => @follow(places, line, route, manner)
     }
   }
+}
+
+fn Chores.follow(edit self, places: [Place], line: Int, route: Int, manner: Manner) {
+  proved require is_tallied(@journeys, @lifts)
+  claim if succeeds { is_tallied(@journeys, @lifts) }
+
+  for place in places { @begin_route(place.doing(line), manner, place.company_size) }
+  for round in 0..manner.times {
+    @run(places.map(place => place.in_route(manner, round)), @plan.routes[route])
+  }
+}
+
+// The `follow` counts as an errand itself, besides those in the route.
+fn Chores.begin_route(edit self, doing: Doing, manner: Manner, company_size: Int) {
+  spec can_be_done = not manner.is_fanning_out or [1, 2, 4, 8].has(company_size)
+  claim fails == (not can_be_done or @effort > 1_000_000)
+  claim if can_be_done { @effort == old @effort + 1 }
+  claim if fails Mistake { line, .. } { line == doing.line }
+  claim @journeys == old @journeys and @lifts == old @lifts
+
+  if not manner.suits(company_size) { fail @cannot_fan_out(doing, company_size) }
+  @spend(doing, 1)
+}
+
+// Counts steps or errands toward the evening's million.
+fn Chores.spend(edit self, doing: Doing, effort: Int) {
+  @effort += effort
+  if @effort > max_effort { fail @out_of_room(doing) }
 }
 
 // Returns the beat at which the last of the company has done all her errands so far.
@@ -193,39 +227,56 @@ fn Place.in_route(self, manner: Manner, round: Int) -> Place {
   Place { ..self, bearing: manner.bearing(round, @rank, @company_size).inside(@bearing) }
 }
 
-// `all_come` is the beat at which the last of her company comes to this errand.
-fn Chores.do_errand(edit self, doing: Doing, acts: [Act], place: Place, all_come: Int) {
+fn Chores.fetch(edit self, doing: Doing, fetch: Fetch, place: Place) {
   proved require is_tallied(@journeys, @lifts)
   claim if succeeds { is_tallied(@journeys, @lifts) }
 
   // A mat that's fetched at a beat is lifted, by her, at exactly that beat.
-  claim if succeeds and script.timed_fetch(acts) is some((mat, beat)) {
-    @lifts[mat].get((old @lifts)[mat].size) is some(lift) and lift.by == doing and lift.beat == beat
+  claim if succeeds and fetch.beat is some(beat) {
+    @lifts[fetch.mat].get((old @lifts)[fetch.mat].size) is some(lift)
+      and lift.by == doing
+      and lift.beat == beat
   }
 
-  for done, act in acts {
-    invariant if script.timed_fetch(acts) is some((mat, beat)) {
-      if done <= 2 {
-        @lifts == old @lifts
-      } else {
-        @lifts[mat].get((old @lifts)[mat].size) is some(lift)
-          and lift.by == doing
-          and lift.beat == beat
-      }
-    }
-
-    invariant if script.timed_fetch(acts) is some((mat, beat)) and done == 1 {
-      arrival(@journeys[doing.grandmother], mat) == beat
-    }
-
-    invariant if script.timed_fetch(acts) is some((_, beat)) and done == 2 {
-      @journeys[doing.grandmother].now().beat == beat
-    }
-
-    @perform(doing, act, place, all_come)
-  }
+  if fetch.beat is some(beat) { @wait_to_reach(doing, fetch.mat, beat) }
+  all_come = @last_to_come([place])
+  @perform(doing, :walk_to_mat(fetch.mat), place, all_come)
+  @perform(doing, :lift(fetch.mat), place, all_come)
+  if not fetch.is_overhead { @perform(doing, :roll_up, place, all_come) }
+  @perform(doing, :come_home, place, all_come)
 }
 
+fn Chores.wait_to_reach(edit self, doing: Doing, mat: Int, beat: Int) {
+  proved require is_tallied(@journeys, @lifts)
+  claim if succeeds { is_tallied(@journeys, @lifts) and @lifts == old @lifts }
+
+  spec her_before = (old @journeys)[doing.grandmother]
+  spec can_be_done = beat >= arrival(her_before, mat)
+  claim fails == (not can_be_done or @effort > 1_000_000)
+  claim if can_be_done { @effort == old @effort + 1 }
+  claim if fails Mistake { line, .. } { line == doing.line }
+
+  // She stays as she is until a walk to the mat would end just at that beat.
+  claim if succeeds {
+    waited = @journeys[doing.grandmother]
+    has_stayed(her_before, waited) and arrival(waited, mat) == beat
+  }
+
+  @journeys[doing.grandmother].wait_to_reach(mat, beat) catch obstacle {
+    fail @hindered(doing, obstacle)
+  }
+
+  @spend(doing, 1)
+}
+
+// She has taken just one more stance, on the same tile and with her mat as it was.
+spec fn has_stayed(before: Journey, after: Journey) -> Bool {
+  after.stances.size == before.stances.size + 1
+    and after.now().tile == before.now().tile
+    and after.now().load == before.now().load
+}
+
+// `all_come` is the beat at which the last of her company comes to this errand.
 fn Chores.perform(edit self, doing: Doing, act: Act, place: Place, all_come: Int) {
   proved require is_tallied(@journeys, @lifts)
   claim if succeeds { is_tallied(@journeys, @lifts) }
@@ -249,16 +300,7 @@ fn Chores.perform(edit self, doing: Doing, act: Act, place: Place, all_come: Int
       and stances[stances.size - 1].load == her_before.now().load
   }
 
-  // To reach a mat at a beat, she stays as she is until a walk to it would end just then.
-  claim if succeeds and act is :wait_to_reach(mat, beat) {
-    waited = @journeys[doing.grandmother]
-    waited.stances.size == her_before.stances.size + 1
-      and waited.now().tile == her_before.now().tile
-      and waited.now().load == her_before.now().load
-      and arrival(waited, mat) == beat
-  }
-
-  // That walk takes just as long as she reckoned.
+  // A walk to a mat takes just as long as `wait_to_reach` reckons.
   claim if succeeds and act is :walk_to_mat(mat) {
     @journeys[doing.grandmother].now().beat == arrival(her_before, mat)
   }
@@ -293,10 +335,6 @@ fn Chores.perform(edit self, doing: Doing, act: Act, place: Place, all_come: Int
     }
   }
 
-  if act is :follow(_, manner) and not manner.suits(place.company_size) {
-    fail @cannot_fan_out(doing, place.company_size)
-  }
-
   edit her = @journeys[doing.grandmother]
   stances_before = her.stances.size
   match act {
@@ -308,18 +346,14 @@ fn Chores.perform(edit self, doing: Doing, act: Act, place: Place, all_come: Int
     :unroll => her.hold(true)
     :wait(beats) => her.wait_until(her.now().beat + beats)
     :wait_until(beat) => her.wait_until(beat)
-    :wait_to_reach(mat, beat) => her.wait_to_reach(mat, beat)
     :set_off(apart) => her.wait_until(all_come + place.rank * apart)
     :come_home => her.come_home()
-    :follow(_, _) => {}  // The route's own errands come next.
   } catch obstacle {
     fail @hindered(doing, obstacle)
   }
 
   (stance, beat) = (her.stances.size - 1, her.now().beat)
-  @effort += max(her.stances.size - stances_before, 1)
-  if @effort > max_effort { fail @out_of_room(doing) }
-
+  @spend(doing, max(her.stances.size - stances_before, 1))
   if act is :lift(mat) { @note_lift(mat, Lift { by: doing, stance, beat }) }
 }
 
@@ -339,10 +373,8 @@ spec fn is_possible(
     :roll_up | :unroll => now.load is not none
     :wait(beats) => beats >= 0
     :wait_until(beat) => beat >= now.beat
-    :wait_to_reach(mat, beat) => beat >= arrival(her, mat)
     :set_off(apart) => all_come + place.rank * apart >= now.beat
     :come_home => true
-    :follow(_, manner) => not manner.is_fanning_out or [1, 2, 4, 8].has(place.company_size)
   }
 }
 

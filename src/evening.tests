@@ -25,6 +25,22 @@ test "one grandmother's errands follow one another" {
     == "lifts at [4, 18], over at 26"
 }
 
+// Returns Ina's stances when she's given these errands, and Oma fetches the star.
+fn stances(errands: Str) -> List<journey.Stance> {
+  pass(script.read(household + "Oma, fetch the star!\nIna, {errands}!")).journeys[0].stances
+}
+
+test "to fetch a mat is to walk to it, lift it and come home" {
+  expect stances("fetch the moon") == stances("walk to the moon, lift it, roll it up, come home")
+  expect stances("fetch the moon overhead") == stances("walk to the moon, lift it, come home")
+}
+
+test "to fetch a mat at a beat is to wait, and then fetch it" {
+  fetch = each("fetch the moon", "fetch the moon overhead")
+  beat = each(5, 1_000_000)
+  expect stances("{fetch} at beat {beat}") == stances("wait {beat - 4} beats, and {fetch}")
+}
+
 test "she may lift a mat by its edge, and comes home unasked" {
   expect outcome(
     "Oma, fetch the star!\nIna, walk 3 east by 1 north, wait until beat 50, lift the moon."

@@ -212,13 +212,19 @@ const sampler = """
   Weavers, fetch the sepals at beat 120, and fetch the sepals!
   """
 
-test "the sampler has every kind of errand, even one that's added later" (act: script.Act) {
+test "the sampler has every kind of errand, even one that's added later" (task: script.Task) {
   plan = script.read(sampler)
   errands = plan.calls.flat_map(call => call.errands) + plan.routes.flat_map(route => copy route)
-  expect errands.any(errand => errand.acts.any(sample => kind_of(sample) == kind_of(act)))
+  expect errands.any(errand => kind_of(errand.task) == kind_of(task))
 }
 
-fn kind_of(act: script.Act) -> Text { "{act}".cut('(').0 }
+fn kind_of(task: script.Task) -> Text {
+  match task {
+    :act(act) => "{act}".cut('(').0
+    :fetch(fetch) => if fetch.beat is none { "fetch" } else { "fetch at a beat" }
+    else => "{task}".cut('(').0
+  }
+}
 
 test "capitals don't change the picture" {
   expect draw(each(sampler.upper_ascii(), sampler.lower_ascii())) == draw(sampler)

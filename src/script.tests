@@ -103,39 +103,36 @@ const household = opening + """
 
   """
 
-fn acts(call: Str) -> List<Act> {
-  read(household + call).calls[0].errands.flat_map(it => it.acts)
-}
+fn tasks(call: Str) -> List<Task> { read(household + call).calls[0].errands.map(it => it.task) }
 
 test "a call is read as a list of errands" {
-  expect acts("Ina, walk 3 east, then walk 2 south by 1 west, and walk to 4,4.") == [
-    :walk([Leg { steps: 3, direction: :east }]),
-    :walk([Leg { steps: 2, direction: :south }, Leg { steps: 1, direction: :west }]),
-    :walk_to(tile(4, 4)),
+  expect tasks("Ina, walk 3 east, then walk 2 south by 1 west, and walk to 4,4.") == [
+    :act(:walk([Leg { steps: 3, direction: :east }])),
+    :act(:walk([Leg { steps: 2, direction: :south }, Leg { steps: 1, direction: :west }])),
+    :act(:walk_to(tile(4, 4))),
   ]
-  expect acts("Ina, walk to the moon, lift it, roll it up, unroll it, and come home!")
-    == [:walk_to_mat(0), :lift(0), :roll_up, :unroll, :come_home]
-  expect acts("INA, wait 1 beat, and wait until beat 9.") == [:wait(1), :wait_until(9)]
-  expect acts("Ina, wait for each other, and set off 6 beats apart.") == [:set_off(0), :set_off(6)]
+  expect tasks("Ina, walk to the moon, lift it, roll it up, unroll it, and come home!")
+    == [:act(:walk_to_mat(0)), :act(:lift(0)), :act(:roll_up), :act(:unroll), :act(:come_home)]
+  expect tasks("INA, wait 1 beat, and wait until beat 9.") == [:act(:wait(1)), :act(:wait_until(9))]
+  expect tasks("Ina, wait for each other, and set off 6 beats apart.")
+    == [:act(:set_off(0)), :act(:set_off(6))]
 }
 
-test "to fetch a mat is to walk to it, lift it and come home" {
-  expect acts("Ina, fetch the moon!") == [:walk_to_mat(0), :lift(0), :roll_up, :come_home]
-  expect acts("Ina, fetch the moon overhead!") == [:walk_to_mat(0), :lift(0), :come_home]
-}
+test "a fetch may be overhead, and at a beat" {
+  (how, is_overhead) = each(("", false), ("overhead", true))
+  expect tasks("Ina, fetch the moon {how}!") == [:fetch(Fetch { mat: 0, is_overhead, beat: none })]
 
-test "to fetch a mat at a beat is to wait, and then fetch it" {
-  fetch = each("fetch the moon", "fetch the moon overhead")
   beat = each(1, 1_000_000)
-  expect acts("Ina, {fetch} at beat {beat}!") == [:wait_to_reach(0, beat)] + acts("Ina, {fetch}!")
+  expect tasks("Ina, fetch the moon {how} at beat {beat}!")
+    == [:fetch(Fetch { mat: 0, is_overhead, beat })]
 }
 
 test "a mat can be called At or Beat" {
   name = each("at", "beat")
   spread = "Spread {name} opposite the moon.\n"
-  fetch: List<Act> = [:walk_to_mat(1), :lift(1), :roll_up, :come_home]
-  expect acts(spread + "Ina, fetch {name}!") == fetch
-  expect acts(spread + "Ina, fetch {name} at beat 9!") == [:wait_to_reach(1, 9)] + fetch
+  fetch = Fetch { mat: 1, is_overhead: false, beat: none }
+  expect tasks(spread + "Ina, fetch {name}!") == [:fetch(fetch)]
+  expect tasks(spread + "Ina, fetch {name} at beat 9!") == [:fetch(Fetch { ..fetch, beat: 9 })]
 }
 
 test "a mistake in a fetch's beat is explained" {
@@ -158,7 +155,7 @@ test "no other errand takes a beat" {
 }
 
 test "a call may end in a question mark" {
-  expect acts("Ina, please fetch the moon?") == acts("Ina, fetch the moon!")
+  expect tasks("Ina, please fetch the moon?") == tasks("Ina, fetch the moon!")
 }
 
 test "a mistake in a call is explained" {
