@@ -7,23 +7,28 @@ pub data Call { called: Called, line: Int, errands: List<Errand> }
 
 pub data Errand { line: Int, task: Task }
 
-pub type Task = act(Act) | fetch(Fetch) | follow(route: Int, Manner)
+pub type Task =
+  | act(Act)
+  | lift(mat: Int)
+  | fetch(Fetch)
+  | follow(route: Int, Manner)
+  | wait_for_each_other
+  | set_off(beats_apart: Int)
 
 // `beat` is when she's to lift the mat, if the errand says.
 pub data Fetch { mat: Int, is_overhead: Bool, beat: Int? }
 
 pub data Leg { steps: Int, direction: Direction }
 
+// These involve nobody else, and take no mat from the ground.
 pub type Act =
   | walk(List<Leg>)  // in one straight line, to where the legs would end
   | walk_to(Tile)
   | walk_to_mat(Int)
-  | lift(mat: Int)
   | roll_up
   | unroll
   | wait(beats: Int)
   | wait_until(beat: Int)
-  | set_off(beats_apart: Int)  // once the whole company has come to this errand
   | come_home
 
 // How a route is followed. Its turns are in eighths of a circle, clockwise.
@@ -126,20 +131,20 @@ fn Script.read_task(self, edit line: Line, edit last_mat: Int?) -> Task {
     return :follow(route, read_manner(edit line))
   }
 
-  if line.eat("lift") { return :act(:lift(@read_mat_name(edit line, edit last_mat))) }
+  if line.eat("lift") { return :lift(@read_mat_name(edit line, edit last_mat)) }
   if line.eat("roll it up") { return :act(:roll_up) }
   if line.eat("unroll it") { return :act(:unroll) }
   if line.eat("come home") { return :act(:come_home) }
   if line.eat("wait until") { return :act(:wait_until(read_which_beat(edit line))) }
   if line.eat("wait for") {
     line.demand("each other")
-    return :act(:set_off(0))
+    return :wait_for_each_other
   }
 
   if line.eat("set off") {
     beats = read_beats(edit line)
     line.demand("apart")
-    return :act(:set_off(beats))
+    return :set_off(beats)
   }
 
   if line.eat("wait") { return :act(:wait(read_beats(edit line))) }

@@ -176,12 +176,12 @@ fn Chores.run(edit self, places: [Place], errands: [Errand]) {
   for errand in errands {
     line = errand.line
     match errand.task {
-      :act(act) => {
-        all_come = @last_to_come(places)
-        for place in places { @perform(place.doing(line), act, place, all_come) }
-      }
-      :fetch(fetch) => for place in places { @fetch(place.doing(line), fetch, place) }
+      :act(act) => for place in places { @perform(place.doing(line), act, place.bearing) }
+      :lift(mat) => for place in places { @lift(place.doing(line), mat) }
+      :fetch(fetch) => for place in places { @fetch(place.doing(line), fetch) }
       :follow(route, manner) => @follow(places, line, route, manner)
+      :wait_for_each_other => @meet(places, line, beats_apart: 0)
+      :set_off(beats_apart) => @meet(places, line, beats_apart)
     }
   }
 }
@@ -214,6 +214,42 @@ fn Chores.spend(edit self, doing: Doing, effort: Int) {
   if @effort > max_effort { fail @out_of_room(doing) }
 }
 
+// They all wait for the last to come, and then go on in the company's order.
+fn Chores.meet(edit self, places: [Place], line: Int, beats_apart: Int) {
+  proved require is_tallied(@journeys, @lifts)
+  claim if succeeds { is_tallied(@journeys, @lifts) }
+
+  all_come = @last_to_come(places)
+  for place in places {
+    @wait_for_turn(place.doing(line), all_come, place.rank, beats_apart)
+  }
+}
+
+// `all_come` is the beat at which the last of her company comes to this errand.
+fn Chores.wait_for_turn(edit self, doing: Doing, all_come: Int, rank: Int, beats_apart: Int) {
+  proved require is_tallied(@journeys, @lifts)
+  claim if succeeds { is_tallied(@journeys, @lifts) and @lifts == old @lifts }
+
+  spec her_before = (old @journeys)[doing.grandmother]
+  spec due = all_come + rank * beats_apart
+  spec can_be_done = due >= her_before.now().beat
+  claim fails == (not can_be_done or @effort > 1_000_000)
+  claim if can_be_done { @effort == old @effort + 1 }
+  claim if fails Mistake { line, .. } { line == doing.line }
+
+  // She stays as she is until the last has come and her turn is due.
+  claim if succeeds {
+    waited = @journeys[doing.grandmother]
+    has_stayed(her_before, waited) and waited.now().beat == due
+  }
+
+  @journeys[doing.grandmother].wait_until(all_come + rank * beats_apart) catch obstacle {
+    fail @hindered(doing, obstacle)
+  }
+
+  @spend(doing, 1)
+}
+
 // Returns the beat at which the last of the company has done all her errands so far.
 fn Chores.last_to_come(self, places: [Place]) -> Int {
   claim every place in places { @journeys[place.grandmother].now().beat <= result }
@@ -227,7 +263,7 @@ fn Place.in_route(self, manner: Manner, round: Int) -> Place {
   Place { ..self, bearing: manner.bearing(round, @rank, @company_size).inside(@bearing) }
 }
 
-fn Chores.fetch(edit self, doing: Doing, fetch: Fetch, place: Place) {
+fn Chores.fetch(edit self, doing: Doing, fetch: Fetch) {
   proved require is_tallied(@journeys, @lifts)
   claim if succeeds { is_tallied(@journeys, @lifts) }
 
@@ -239,11 +275,10 @@ fn Chores.fetch(edit self, doing: Doing, fetch: Fetch, place: Place) {
   }
 
   if fetch.beat is some(beat) { @wait_to_reach(doing, fetch.mat, beat) }
-  all_come = @last_to_come([place])
-  @perform(doing, :walk_to_mat(fetch.mat), place, all_come)
-  @perform(doing, :lift(fetch.mat), place, all_come)
-  if not fetch.is_overhead { @perform(doing, :roll_up, place, all_come) }
-  @perform(doing, :come_home, place, all_come)
+  @perform(doing, :walk_to_mat(fetch.mat))
+  @lift(doing, fetch.mat)
+  if not fetch.is_overhead { @perform(doing, :roll_up) }
+  @perform(doing, :come_home)
 }
 
 fn Chores.wait_to_reach(edit self, doing: Doing, mat: Int, beat: Int) {
@@ -276,104 +311,51 @@ spec fn has_stayed(before: Journey, after: Journey) -> Bool {
     and after.now().load == before.now().load
 }
 
-// `all_come` is the beat at which the last of her company comes to this errand.
-fn Chores.perform(edit self, doing: Doing, act: Act, place: Place, all_come: Int) {
+fn Chores.perform(edit self, doing: Doing, act: Act, route_bearing: Bearing = Bearing {}) {
   proved require is_tallied(@journeys, @lifts)
-  claim if succeeds { is_tallied(@journeys, @lifts) }
+  claim if succeeds { is_tallied(@journeys, @lifts) and @lifts == old @lifts }
 
-  // An errand is refused just when it's impossible, or the evening has no more room.
   spec her_before = (old @journeys)[doing.grandmother]
-  spec can_be_done = is_possible(act, place, all_come, her_before, old @lifts)
+  spec can_be_done = is_possible(act, route_bearing, her_before)
   claim fails == (not can_be_done or @effort > 1_000_000)
-
-  // An errand uses up only its own share of that room.
   claim if can_be_done {
-    @effort == old @effort + effort_of(act, place.bearing, her_before)
+    @effort == old @effort + effort_of(act, route_bearing, her_before)
   }
 
-  // To set off, she stays as she is, mat and all, until the last has come and her turn is due.
-  claim if succeeds and act is :set_off(apart) {
-    stances = @journeys[doing.grandmother].stances
-    stances.size == her_before.stances.size + 1
-      and stances[stances.size - 1].beat == all_come + place.rank * apart
-      and stances[stances.size - 1].tile == her_before.now().tile
-      and stances[stances.size - 1].load == her_before.now().load
-  }
+  claim if fails Mistake { line, .. } { line == doing.line }
 
   // A walk to a mat takes just as long as `wait_to_reach` reckons.
   claim if succeeds and act is :walk_to_mat(mat) {
     @journeys[doing.grandmother].now().beat == arrival(her_before, mat)
   }
 
-  // A lift is noted under its own line and beat, and the note isn't changed afterward.
-  claim if succeeds {
-    every mat, stack in @lifts {
-      was = (old @lifts)[mat]
-      if act == :lift(mat) {
-        stack.size == was.size + 1
-          and was.is_prefix_of(stack)
-          and stack[was.size].by == doing
-          and stack[was.size].beat == her_before.now().beat
-      } else {
-        stack == was
-      }
-    }
-  }
-
-  // The refusal names the errand's line, unless it turns out that a lift on another line was too
-  // late.
-  claim if fails Mistake { line, .. } {
-    if @effort <= max_effort
-        and act is :lift(mat)
-        and can_lift(her_before, mat)
-        and (old @lifts)[mat].any(other => her_before.now().beat < other.beat) {
-      any i, other in (old @lifts)[mat] {
-        is_latest((old @lifts)[mat], i) and line == other.by.line
-      }
-    } else {
-      line == doing.line
-    }
-  }
-
   edit her = @journeys[doing.grandmother]
   stances_before = her.stances.size
   match act {
-    :walk(legs) => her.walk(total(legs, place.bearing))
+    :walk(legs) => her.walk(total(legs, route_bearing))
     :walk_to(tile) => her.walk_to(tile)
     :walk_to_mat(mat) => her.walk_to(@plan.mats[mat].middle)
-    :lift(mat) => her.lift(mat)
     :roll_up => her.hold(false)
     :unroll => her.hold(true)
     :wait(beats) => her.wait_until(her.now().beat + beats)
     :wait_until(beat) => her.wait_until(beat)
-    :set_off(apart) => her.wait_until(all_come + place.rank * apart)
     :come_home => her.come_home()
   } catch obstacle {
     fail @hindered(doing, obstacle)
   }
 
-  (stance, beat) = (her.stances.size - 1, her.now().beat)
   @spend(doing, max(her.stances.size - stances_before, 1))
-  if act is :lift(mat) { @note_lift(mat, Lift { by: doing, stance, beat }) }
 }
 
-spec fn is_possible(
-  act: Act,
-  place: Place,
-  all_come: Int,
-  her: Journey,
-  lifts: [List<Lift>],
-) -> Bool {
+spec fn is_possible(act: Act, route_bearing: Bearing, her: Journey) -> Bool {
   now = her.now()
   match act {
-    :walk(legs) => her.yard.has(now.tile.plus(total(legs, place.bearing)))
+    :walk(legs) => her.yard.has(now.tile.plus(total(legs, route_bearing)))
     :walk_to(tile) => her.yard.has(tile)
     :walk_to_mat(mat) => her.yard.has(her.mats[mat].middle)
-    :lift(mat) => can_lift(her, mat) and lifts[mat].size < her.mats[mat].height
     :roll_up | :unroll => now.load is not none
     :wait(beats) => beats >= 0
     :wait_until(beat) => beat >= now.beat
-    :set_off(apart) => all_come + place.rank * apart >= now.beat
     :come_home => true
   }
 }
@@ -395,13 +377,56 @@ spec fn arrival(her: Journey, mat: Int) -> Int {
   her.now().beat + her.now().tile.offset_to(her.mats[mat].middle).steps() * her.pace
 }
 
-spec fn can_lift(her: Journey, mat: Int) -> Bool {
-  her.now().load is none and her.mats[mat].tiles.has(her.now().tile)
-}
-
 fn total(legs: [Leg], route_bearing: Bearing) -> Offset {
   offsets = legs.map(leg => route_bearing.offset(leg.direction, leg.steps))
   Offset { east: offsets.sum(it => it.east), south: offsets.sum(it => it.south) }
+}
+
+fn Chores.lift(edit self, doing: Doing, mat: Int) {
+  proved require is_tallied(@journeys, @lifts)
+  claim if succeeds { is_tallied(@journeys, @lifts) }
+
+  spec her_before = (old @journeys)[doing.grandmother]
+  spec earlier = (old @lifts)[mat]
+  spec can_be_done = can_lift(her_before, mat) and earlier.size < her_before.mats[mat].height
+  claim fails == (not can_be_done or @effort > 1_000_000)
+  claim if can_be_done { @effort == old @effort + 1 }
+
+  // The refusal names the errand's line, unless it turns out that a lift on another line was too
+  // late.
+  claim if fails Mistake { line, .. } {
+    if @effort <= max_effort
+        and can_lift(her_before, mat)
+        and earlier.any(other => her_before.now().beat < other.beat) {
+      any i, other in earlier { is_latest(earlier, i) and line == other.by.line }
+    } else {
+      line == doing.line
+    }
+  }
+
+  // The lift is noted under its own line and beat, and no other note is changed.
+  claim if succeeds {
+    every noted, stack in @lifts {
+      if noted == mat {
+        stack.size == earlier.size + 1
+          and earlier.is_prefix_of(stack)
+          and stack[earlier.size].by == doing
+          and stack[earlier.size].beat == her_before.now().beat
+      } else {
+        stack == (old @lifts)[noted]
+      }
+    }
+  }
+
+  edit her = @journeys[doing.grandmother]
+  her.lift(mat) catch obstacle { fail @hindered(doing, obstacle) }
+  lift = Lift { by: doing, stance: her.stances.size - 1, beat: her.now().beat }
+  @spend(doing, 1)
+  @note_lift(mat, lift)
+}
+
+spec fn can_lift(her: Journey, mat: Int) -> Bool {
+  her.now().load is none and her.mats[mat].tiles.has(her.now().tile)
 }
 
 // Of one lift too many, the impossible one is the latest in time, whichever is written first.

@@ -112,10 +112,10 @@ test "a call is read as a list of errands" {
     :act(:walk_to(tile(4, 4))),
   ]
   expect tasks("Ina, walk to the moon, lift it, roll it up, unroll it, and come home!")
-    == [:act(:walk_to_mat(0)), :act(:lift(0)), :act(:roll_up), :act(:unroll), :act(:come_home)]
+    == [:act(:walk_to_mat(0)), :lift(0), :act(:roll_up), :act(:unroll), :act(:come_home)]
   expect tasks("INA, wait 1 beat, and wait until beat 9.") == [:act(:wait(1)), :act(:wait_until(9))]
   expect tasks("Ina, wait for each other, and set off 6 beats apart.")
-    == [:act(:set_off(0)), :act(:set_off(6))]
+    == [:wait_for_each_other, :set_off(6)]
 }
 
 test "a fetch may be overhead, and at a beat" {
