@@ -61,18 +61,12 @@ pub fn Manner.bearing(self, round: Int, rank: Int, company_size: Int) -> Bearing
   if @is_in_pairs and rank % 2 == 1 { own.inside(bearing.mirrored) } else { own }
 }
 
-const any_errand =
-  "an errand (fetch, walk, follow, lift, roll it up, unroll it, wait, set off or come home)"
-
-// The words that an errand can begin with.
-const verbs = ["fetch", "walk", "follow", "lift", "roll", "unroll", "wait", "set", "come"]
-
 // Moves past a word that opens a sentence, but can also be a name, since older programs may have
 // used it so. If someone has that name, an errand after it makes the line a call.
 fn Script.eat_opening(self, edit line: Line, word: Str) -> Bool {
   if not line.is_at(word) { return false }
   is_a_name = (@grandmother_names.find(word) else @company_names.find(word)) is not none
-  is_a_call = is_a_name and verbs.any(verb => line.is_at(verb, 1))
+  is_a_call = is_a_name and verbs.is_next(line, skipped: 1)
   not is_a_call and line.eat(word)
 }
 
@@ -111,44 +105,49 @@ fn Script.read_errands(self, edit line: Line) -> List<Errand> {
 }
 
 fn Script.read_task(self, edit line: Line, edit last_mat: Int?) -> Task {
-  if line.eat("fetch") {
-    mat = @read_mat_name(edit line, edit last_mat)
-    return :fetch(read_fetch(edit line, mat))
-  }
-
-  if line.eat("walk to") {
-    if line.is_at_number() { return :act(:walk_to(read_tile(edit line, @yard))) }
-    return :act(:walk_to_mat(@read_mat_name(edit line, edit last_mat)))
-  }
-
-  if line.eat("walk") { return :act(:walk(read_legs(edit line))) }
-  if line.eat("follow") {
-    route = @route_names.look_up(edit line)
-    if route == @routes.size {
-      fail line.mistake("A route can't follow itself, or it would never end.")
+  match verbs.read(edit line) {
+    :fetch => {
+      mat = @read_mat_name(edit line, edit last_mat)
+      :fetch(read_fetch(edit line, mat))
     }
+    :walk => :act(@read_walk(edit line, edit last_mat))
+    :follow => @read_follow(edit line)
+    :lift => :lift(@read_mat_name(edit line, edit last_mat))
+    :roll_up => :act(:roll_up)
+    :unroll => :act(:unroll)
+    :wait => read_wait(edit line)
+    :set_off => {
+      beats = read_beats(edit line)
+      line.demand("apart")
+      :set_off(beats)
+    }
+    :come_home => :act(:come_home)
+  }
+}
 
-    return :follow(route, read_manner(edit line))
+// "5 north by 2 east", "to 10,12" or "to the moon"
+fn Script.read_walk(self, edit line: Line, edit last_mat: Int?) -> Act {
+  if not line.eat("to") { return :walk(read_legs(edit line)) }
+  if line.is_at_number() { return :walk_to(read_tile(edit line, @yard)) }
+  :walk_to_mat(@read_mat_name(edit line, edit last_mat))
+}
+
+// the bend 4 times, turning right
+fn Script.read_follow(self, edit line: Line) -> Task {
+  route = @route_names.look_up(edit line)
+  if route == @routes.size {
+    fail line.mistake("A route can't follow itself, or it would never end.")
   }
 
-  if line.eat("lift") { return :lift(@read_mat_name(edit line, edit last_mat)) }
-  if line.eat("roll it up") { return :act(:roll_up) }
-  if line.eat("unroll it") { return :act(:unroll) }
-  if line.eat("come home") { return :act(:come_home) }
-  if line.eat("wait until") { return :act(:wait_until(read_which_beat(edit line))) }
-  if line.eat("wait for") {
-    line.demand("each other")
-    return :wait_for_each_other
-  }
+  :follow(route, read_manner(edit line))
+}
 
-  if line.eat("set off") {
-    beats = read_beats(edit line)
-    line.demand("apart")
-    return :set_off(beats)
-  }
-
-  if line.eat("wait") { return :act(:wait(read_beats(edit line))) }
-  fail line.lacks(any_errand)
+// "10 beats", "until beat 200" or "for each other"
+fn read_wait(edit line: Line) -> Task {
+  if line.eat("until") { return :act(:wait_until(read_which_beat(edit line))) }
+  if not line.eat("for") { return :act(:wait(read_beats(edit line))) }
+  line.demand("each other")
+  :wait_for_each_other
 }
 
 // overhead at beat 120

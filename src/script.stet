@@ -8,6 +8,7 @@ import ./journey { Pace }
 import ./mats { Layout, Mat, Shape, Weave }
 import ./names { Names }
 import ./storm { Storm }
+import ./verbs
 import ./words { Line, Mistake, Paragraph }
 
 pub data Grandmother { door: Tile, pace: Pace }

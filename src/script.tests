@@ -103,6 +103,9 @@ const household = opening + """
 
   """
 
+const any_errand =
+  "an errand (fetch, walk, follow, lift, roll it up, unroll it, wait, set off or come home)"
+
 fn tasks(call: Str) -> List<Task> { read(household + call).calls[0].errands.map(it => it.task) }
 
 test "a call is read as a list of errands" {
@@ -270,7 +273,6 @@ test "a mistake in introducing several grandmothers is explained" {
   expect complaint(household + "Grandmothers {source}") == "5: {expected}"
 }
 
-// There's one of these for each word that an errand can begin with.
 const sample_errands = [
   "fetch the moon",
   "walk 1 east",
@@ -282,6 +284,11 @@ const sample_errands = [
   "set off 1 beat apart",
   "come home",
 ]
+
+test "there's a sample errand for each verb, even one that's added later" {
+  verb = each(verbs.Verb.all)
+  expect sample_errands.any(errand => errand.starts_with(verb.phrase))
+}
 
 test "a woman whose name begins a sentence can be called, and the sentence can still be used" {
   name = each("Grandmothers", "Gather")
