@@ -1,8 +1,6 @@
 // Reads the calls that send grandmothers on their errands, and the routes that they're taught.
 part of script
 
-pub type Called = grandmother(Int) | company(Int)
-
 pub data Call { called: Called, line: Int, errands: List<Errand> }
 
 pub data Errand { line: Int, task: Task }
@@ -61,23 +59,9 @@ pub fn Manner.bearing(self, round: Int, rank: Int, company_size: Int) -> Bearing
   if @is_in_pairs and rank % 2 == 1 { own.inside(bearing.mirrored) } else { own }
 }
 
-// Moves past a word that opens a sentence, but can also be a name, since older programs may have
-// used it so. If someone has that name, an errand after it makes the line a call.
-fn Script.eat_opening(self, edit line: Line, word: Str) -> Bool {
-  if not line.is_at(word) { return false }
-  is_a_name = (@grandmother_names.find(word) else @company_names.find(word)) is not none
-  is_a_call = is_a_name and verbs.is_next(line, skipped: 1)
-  not is_a_call and line.eat(word)
-}
-
 // Ina, walk to the moon, lift it, and come home!
 fn Script.read_call(edit self, edit line: Line) {
-  name = line.read_name("the name of a grandmother")
-  called: Called = match @company_names.find(name) {
-    some(company) => :company(company)
-    none => :grandmother(@grandmother_names.number(name, line))
-  }
-
+  called = @roster.look_up(edit line)
   @calls.push(Call { called, line: line.number, errands: @read_errands(edit line) })
 }
 

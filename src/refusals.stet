@@ -60,6 +60,6 @@ fn Chores.refusal(self, doing: Doing, predicate: Str) -> Mistake {
   Mistake { line: doing.line, explanation }
 }
 
-fn Chores.name(self, doing: Doing) -> Str { @plan.grandmother_names.name(doing.grandmother) }
+fn Chores.name(self, doing: Doing) -> Str { @plan.roster.grandmothers.name(doing.grandmother) }
 
 fn Chores.mat_name(self, mat: Int) -> Str { @plan.mat_names.name(mat) }

@@ -1,12 +1,11 @@
 // Reads a program. What it says is checked here, and whether it can be done is checked in evening.
 part calls, weaving
 
-import unicode
 import ./bearing { Bearing }
 import ./ground { Direction, Side, Tile, Yard }
 import ./journey { Pace }
 import ./mats { Layout, Mat, Shape, Weave }
-import ./names { Names }
+import ./names { Called, Names, Roster }
 import ./storm { Storm }
 import ./verbs
 import ./words { Line, Mistake, Paragraph }
@@ -22,9 +21,8 @@ pub data Script {
   mats: List<Mat> = [],
   mat_names: Names = Names("mat"),
   grandmothers: List<Grandmother> = [],
-  grandmother_names: Names = Names("grandmother"),
   companies: List<List<Int>> = [],  // each has its grandmothers' numbers, in its own order
-  company_names: Names = Names("company"),
+  roster: Roster = Roster(),
   routes: List<List<Errand>> = [],
   route_names: Names = Names("route"),
   calls: List<Call> = [],
@@ -78,9 +76,9 @@ fn Script.read_sentence(edit self, edit line: Line) {
     @read_mat(edit line)
   } else if line.eat("grandmother") {
     @read_grandmother(edit line)
-  } else if @eat_opening(edit line, "grandmothers") {
+  } else if @roster.eat_opening(edit line, "grandmothers") {
     @read_grandmothers(edit line)
-  } else if @eat_opening(edit line, "gather") {
+  } else if @roster.eat_opening(edit line, "gather") {
     @read_company(edit line)
   } else if line.eat("yard") or line.eat("storm") {
     fail line.mistake("There's only one yard and one storm, and they come first.")
@@ -113,41 +111,21 @@ fn read_storm(edit line: Line) -> Storm {
 
 // Grandmother Ina comes out at 20,30, and takes 2 beats a step.
 fn Script.read_grandmother(edit self, edit line: Line) {
-  line.refuse_article()
-  name = @introduce_grandmother(edit line)
+  name = @roster.introduce_grandmother(edit line)
   line.demand("comes out at")
   @grandmothers.push(read_door_and_pace(edit line, @yard, name, "takes"))
 }
 
 // Grandmothers Ina and Oda come out at 20,30, and take 2 beats a step.
 fn Script.read_grandmothers(edit self, edit line: Line) {
-  line.refuse_article()
-  var introduced = List<Text>()
-  while not line.eat("come out at") {
-    if line.is_done() or line.is_at_number() or line.is_at("comes out at") {
-      fail line.lacks(`"come out at"`)
-    }
-
-    introduced.push(@introduce_grandmother(edit line))
-  }
-
+  introduced = @roster.introduce_grandmothers(edit line)
+  if not line.eat("come out at") { fail line.lacks(`"come out at"`) }
   if introduced.size < 2 {
     fail line.mistake(`"Grandmothers" needs two or more names. For one, say "Grandmother".`)
   }
 
   each_one = read_door_and_pace(edit line, @yard, introduced[0], "take")
   @grandmothers.grow_by(introduced.size, each_one)
-}
-
-fn Script.introduce_grandmother(edit self, edit line: Line) -> Text {
-  name = @grandmother_names.introduce(edit line)
-  if not name.chars.any(unicode.is_letter) {
-    fail line.mistake("\"{name}\" has no letter in it, so it can't be a name.")
-  }
-
-  @company_names.check_unused(name, line)
-  line.refuse_article()
-  name
 }
 
 fn read_door_and_pace(edit line: Line, yard: Yard, name: Str, verb: Str) -> Grandmother {
@@ -174,26 +152,13 @@ fn Script.read_company(edit self, edit line: Line) {
       }
   }
 
-  // If a woman is called As, the "as" that ends the list is the one before the line's last word.
-  is_as_a_name = @grandmother_names.find("as") is not none
-  var company = Set<Int>()
-  line.refuse_article()
-  while (is_as_a_name and line.words_left() > 2) or not line.eat("as") {
-    if line.is_done() { fail line.lacks(`"as" and a name for the company`) }
-    grandmother = @grandmother_names.look_up(edit line)
-    if not company.add(grandmother) {
-      fail line.mistake("{@grandmother_names.name(grandmother)} can't be in one company twice.")
-    }
-
-    line.refuse_article()
-  }
-
+  company = @roster.look_up_members(edit line)
+  if not line.eat("as") { fail line.lacks(`"as" and a name for the company`) }
   if company.size < 2 {
     fail line.mistake("A company needs two or more grandmothers.")
   }
 
-  name = @company_names.introduce(edit line)
-  @grandmother_names.check_unused(name, line)
+  @roster.introduce_company(edit line)
   @companies.push(company.keys())
 }
 

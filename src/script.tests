@@ -252,7 +252,7 @@ test "a mistake in a weave is explained" {
 test "several grandmothers can share a door and a pace" {
   script =
     read(household + "Grandmothers Oda, Come and Tove come out at 4,1, and take 2 beats a step.")
-  expect script.grandmother_names.entries.map(it => it.name) == ["Ina", "Oda", "Come", "Tove"]
+  expect script.roster.grandmothers.entries.map(it => it.name) == ["Ina", "Oda", "Come", "Tove"]
   expect script.grandmothers[1..] == [Grandmother { door: tile(4, 1), pace: 2 }; 3]
 }
 
@@ -391,7 +391,7 @@ test "each name that's introduced becomes one woman, or else the first bad one i
 
   expect complaint(source) == expected_complaint(3, women)
   if women.all(name => good_names.has(name)) {
-    expect read(source).grandmother_names.entries.map(it => it.name).join("|") == women.join("|")
+    expect read(source).roster.grandmothers.entries.map(it => it.name).join("|") == women.join("|")
     expect read(source).grandmothers.size == women.size
   }
 }

@@ -7,13 +7,13 @@ pub fn text(plan: Script, over: Evening) -> Text {
   var events = List<(Int, Text)>()
   for mat, stack in over.lifts {
     for lift in stack {
-      name = plan.grandmother_names.name(lift.by.grandmother)
+      name = plan.roster.grandmothers.name(lift.by.grandmother)
       events.push((lift.beat, "{name} lifts the {plan.mat_names.name(mat)} (line {lift.by.line})"))
     }
   }
 
   for grandmother, her in over.journeys {
-    events.push((her.now().beat, "{plan.grandmother_names.name(grandmother)} is indoors"))
+    events.push((her.now().beat, "{plan.roster.grandmothers.name(grandmother)} is indoors"))
   }
 
   events.sort_by_int(((beat, _)) => beat)

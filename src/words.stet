@@ -1,12 +1,11 @@
 // Splits a program into lines of words, and reads a line a word at a time.
-import unicode
 
 // What's wrong with a program, in a plain sentence.
 pub data Mistake { line: Int, explanation: Text }
 
 pub const max_number = 1_000_000
 
-// These only make a line read well, so they mean nothing. But see `refuse_article`.
+// These only make a line read well, so a line is read as if they weren't there.
 const courtesies = ["the", "a", "and", "then", "please"]
 
 const stops = [".", "!", "?", ":", ";", "…"]
@@ -15,13 +14,11 @@ pub type Line {
   pub readonly number: Int,
   pub readonly text: Text,
   is_indented: Bool,
-  words: List<Text>,
-  articles: List<Article>,
-  next: Size = 0,
+  words: List<Word>,
+  next: Size = 0,  // the position of the next word that matters
 }
 
-// An "A" or an "a" that was left out, and how many of the line's words come before it.
-data Article { word: Text, place: Size }
+data Word { text: Text, is_courtesy: Bool }
 
 // A line, and the indented lines under it.
 pub data Paragraph { head: Line, body: List<Line> = [] }
@@ -47,8 +44,9 @@ fn lines(source: [u8]) -> List<Line> {
     text = bytes.utf8() else fail Mistake { line: number, explanation: "This isn't UTF-8 text." }
     said = without_comment(text)
     if said.is_blank() { continue }
-    (words, articles) = split_words(said)
-    found.push(Line { number, text: said.trim(), is_indented: said[0].is_space(), words, articles })
+    words = split_words(said)
+    next = skip_courtesies(words, 0)
+    found.push(Line { number, text: said.trim(), is_indented: said[0].is_space(), words, next })
   }
 
   found
@@ -59,7 +57,11 @@ fn lines(source: [u8]) -> List<Line> {
 pub fn begins_with(start: [u8], phrase: Str, is_whole_file: Bool) -> Bool? {
   text = without_mark(if is_whole_file { start } else { start.trim_partial_char() }).utf8_lossy()
   var found = List<Text>()
-  for line in text.split('\n') { found.append(split_words(without_comment(line)).0) }
+  for line in text.split('\n') {
+    for word in take split_words(without_comment(line)) {
+      if not word.is_courtesy { found.push(word.text) }
+    }
+  }
 
   for at, wanted in phrase.words().list() {
     word = found.get(at) else return if is_whole_file { false } else { none }
@@ -77,15 +79,25 @@ fn without_mark(source: [u8]) -> [u8] { source.strip_prefix("\u{feff}") else sou
 
 fn without_comment(line: Str) -> Str { line.cut('#').0 }
 
-fn split_words(text: Str) -> (List<Text>, List<Article>) {
-  var words = List<Text>(), articles = List<Article>()
+fn split_words(text: Str) -> List<Word> {
+  var words = List<Word>()
   for piece in text.replace(",", " ").words() {
     word = without_stops(piece)
-    if not word.is_empty() and not courtesies.has(word.lower_ascii()) { words.push(word) }
-    if word is "A" | "a" { articles.push(Article { word, place: words.size }) }
+    if word.is_empty() { continue }
+    words.push(Word {
+      text: word,
+      is_courtesy: courtesies.any(it => word.equals_no_case_ascii(it)),
+    })
   }
 
-  (words, articles)
+  words
+}
+
+// Returns the position of the first word that matters from `from` on, or else the end.
+fn skip_courtesies(words: [Word], from: Size) -> Size {
+  var at = from
+  while at < words.size and words[at].is_courtesy { at += 1 }
+  at
 }
 
 // A stop anywhere but at the end is kept, so that "2.5" and ".5" aren't read as whole numbers.
@@ -95,19 +107,35 @@ fn without_stops(word: Str) -> Str {
   word[..end]
 }
 
-// Two names are the same if their keys are.
-pub fn key(name: Str) -> Text { unicode.name_key(name) }
-
 pub fn Line.mistake(self, explanation: Str) -> Mistake { Mistake { line: @number, explanation } }
 
 pub fn Line.is_done(self) -> Bool { @next == @words.size }
 
-pub fn Line.words_left(self) -> Int { @words.size - @next }
+// Says whether more than this many words that matter are left.
+pub fn Line.has_more_than(self, count: Size) -> Bool { @skip(@next, count) < @words.size }
+
+// Returns the position that's `count` words that matter past `from`, or else the end.
+fn Line.skip(self, from: Size, count: Size) -> Size {
+  var at = from
+  for _ in 0..count {
+    if at == @words.size { break }
+    at = skip_courtesies(@words, at + 1)
+  }
+
+  at
+}
+
+// Returns the courtesies that come between the last word that was read and the next.
+pub fn Line.left_out(self) -> List<Text> {
+  var start = @next
+  while start > 0 and @words[start - 1].is_courtesy { start -= 1 }
+  @words[start..@next].map(word => word.text)
+}
 
 // Says that `wanted` should have come next.
 pub fn Line.lacks(self, wanted: Str) -> Mistake {
   @mistake(match @words.get(@next) {
-    some(word) => "I expected {wanted}, but found \"{word}\"."
+    some(word) => "I expected {wanted}, but found \"{word.text}\"."
     none => "I expected {wanted}, but the line ended."
   })
 }
@@ -115,17 +143,17 @@ pub fn Line.lacks(self, wanted: Str) -> Mistake {
 // Moves past the phrase if all of it comes next, in any case.
 pub fn Line.eat(edit self, phrase: Str) -> Bool {
   if not @is_at(phrase) { return false }
-  @next += phrase.words().count()
+  @next = @skip(@next, phrase.words().count())
   true
 }
 
 // Says whether the phrase comes next, after `skipped` words, without moving past anything.
 pub fn Line.is_at(self, phrase: Str, skipped: Size = 0) -> Bool {
-  var at = @next + skipped
+  var at = @skip(@next, skipped)
   for wanted in phrase.words() {
     word = @words.get(at) else return false
-    if not word.equals_no_case_ascii(wanted) { return false }
-    at += 1
+    if not word.text.equals_no_case_ascii(wanted) { return false }
+    at = @skip(at, 1)
   }
 
   true
@@ -146,31 +174,26 @@ pub fn Line.finish(self) {
   if not @is_done() { fail @lacks("the end of the line") }
 }
 
-pub fn Line.is_at_number(self) -> Bool { @words.get(@next) is some(word) and word[0].is_digit() }
+pub fn Line.is_at_number(self) -> Bool {
+  @words.get(@next) is some(word) and word.text[0].is_digit()
+}
 
 // `what` describes the number, as in "a number of steps".
 pub fn Line.read_number(edit self, what: Str, most: Int = max_number) -> Int {
   claim if succeeds { 1 <= result <= most }
 
-  if @words.get(@next)?.to_int() is some(number) and 1 <= number <= most {
-    @next += 1
+  if @words.get(@next)?.text.to_int() is some(number) and 1 <= number <= most {
+    @next = @skip(@next, 1)
     return number
   }
 
   fail @lacks("{what} from 1 to {most}")
 }
 
-// A name is one word, which doesn't begin with a digit.
-pub fn Line.read_name(edit self, what: Str) -> Text {
-  if @is_done() or @is_at_number() { fail @lacks(what) }
-  @next += 1
-  @words[@next - 1]
-}
-
-// Fails if an "a" was left out just here. In a list of names, it was probably meant as one.
-pub fn Line.refuse_article(self) {
-  article = @articles.get(@articles.partition_point(it => it.place < @next)) else return
-  if article.place == @next {
-    fail @mistake("\"{article.word}\" is a word that doesn't matter, so it can't be a name.")
-  }
+// `what` describes the word, as in "a name for the mat".
+pub fn Line.read_word(edit self, what: Str) -> Text {
+  if @is_done() { fail @lacks(what) }
+  word = @words[@next].text
+  @next = @skip(@next, 1)
+  word
 }

@@ -1,8 +1,22 @@
 fn first_line(text: Str) -> Line { lines(text)[0] }
 
+fn read_all(take line: Line) -> Text {
+  var rest = line, said = List<Text>()
+  while not rest.is_done() { said.push(rest.read_word("a word")) }
+  said.join(" ")
+}
+
 test "punctuation, courtesies and comments are left out" {
   found = lines("\u{feff}# Dusk\r\n\r\nIna, please walk to 3,4 and then wait!  # softly\r\n")
-  expect found.map(line => (line.number, line.words.join(" "))) == [(3, "Ina walk to 3 4 wait")]
+  expect found.map(line => (line.number, read_all(line))) == [(3, "Ina walk to 3 4 wait")]
+}
+
+test "the courtesies just before the next word can still be seen" {
+  var line = first_line("Please, Ina, walk and then, a, wait the")
+  expect line.left_out() == ["Please"] and line.has_more_than(2) and not line.has_more_than(3)
+  expect line.eat("ina") and line.left_out().is_empty() and line.is_at("walk wait")
+  expect line.eat("walk") and line.left_out() == ["and", "then", "a"]
+  expect line.eat("wait") and line.left_out() == ["the"] and line.is_done()
 }
 
 test "a phrase is only eaten whole" {
@@ -14,7 +28,7 @@ test "a phrase is only eaten whole" {
     explanation: `I expected the end of the line, but found "moon".`,
   }
 
-  expect line.read_name("a mat") == "moon"
+  expect line.read_word("a mat") == "moon"
   expect line.demand("now") fails Mistake {
     line: 1,
     explanation: `I expected "now", but the line ended.`,
@@ -32,8 +46,6 @@ test "a number is whole and in range" {
     explanation: "I expected a size from 1 to 9, but found \"{word}\".",
   }
 }
-
-test "names match in any case" { expect key("ÅSA") == key("åsa") and key("Ina") != key("Una") }
 
 test "a line that isn't text is named" {
   expect lines(concat(["ok\n", [u8(255)]])) fails Mistake { line: 2, .. }

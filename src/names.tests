@@ -1,0 +1,1 @@
+test "names match in any case" { expect key("ÅSA") == key("åsa") and key("Ina") != key("Una") }
