@@ -29,17 +29,12 @@ fn Weave.has_strand(self, anchor: Tile, tile: Tile) -> Bool {
   row[(tile.column - anchor.column + (row.size - 1) / 2).floor_mod(row.size)]
 }
 
-// A shape is measured along its spine, which runs from tip to tip through (x, y), and across it.
-// The floats are for its curves, and `spine` is for what has to be exact.
-data Frame {
-  spine: Spine,
-  x: F64,
-  y: F64,
-  spine_east: F64,
-  spine_south: F64,
-  length: F64,
-  width: Side,
-}
+// A shape is measured along its spine, which runs from tip to tip, and across it. `length` and
+// `width` are in tiles.
+data Frame { spine: Spine, length: F64, width: Side }
+
+// The way that a spine runs, as a step that's one tile long.
+data Slant { east: F64, south: F64 }
 
 // Returns none if the mat is so thin or so open that it covers no tile.
 pub fn spread(shape: Shape, layout: Layout, weave: Weave = solid) -> Mat? {
@@ -57,6 +52,9 @@ pub fn spread(shape: Shape, layout: Layout, weave: Weave = solid) -> Mat? {
   var tiles = frame.covered_tiles(shape)
   pieces.join(edit tiles, frame.spine.heading)
   if weave != solid { tiles = tiles.filter(tile => weave.has_strand(anchor, tile)) }
+
+  // The tiles are still in reading order, and `nearest` gives a tie to the first. That's what makes
+  // the northmost strand win, and then the westmost.
   middle = try frame.spine.nearest(tiles, shape.center_depth(frame.width))
   Mat { tiles, middle }
 }
@@ -92,7 +90,7 @@ fn Frame.of(shape: Shape, layout: Layout) -> Frame {
         heading: eastward,
       }
 
-      Frame(spine, F64(columns), rows)
+      Frame { spine, length: F64(columns), width: rows }
     }
     :stretched(from, to, width) => {
       span = from.offset_to(to)
@@ -107,7 +105,7 @@ fn Frame.of(shape: Shape, layout: Layout) -> Frame {
         heading,
       }
 
-      Frame(spine, F64(span.length_squared()).sqrt() + 1.0, width)
+      Frame { spine, length: F64(span.length_squared()).sqrt() + 1.0, width }
     }
   }
 }
@@ -119,43 +117,44 @@ fn Shape.center_depth(self, width: Side) -> Int {
   if self == :crescent { width - 1 } else { 0 }
 }
 
-fn Frame.new(spine: Spine, length: F64, width: Side) -> Frame {
-  scale = F64(spine.heading.length_squared()).sqrt()
-  Frame {
-    spine,
-    x: F64(spine.x) / 2.0,
-    y: F64(spine.y) / 2.0,
-    spine_east: F64(spine.heading.east) / scale,
-    spine_south: F64(spine.heading.south) / scale,
-    length,
-    width,
-  }
+fn Slant.of(heading: Offset) -> Slant {
+  length = F64(heading.length_squared()).sqrt()
+  Slant { east: F64(heading.east) / length, south: F64(heading.south) / length }
 }
 
 // Searches a rectangle that holds the whole shape, in reading order.
 fn Frame.covered_tiles(self, shape: Shape) -> List<Tile> {
-  half_columns = @spine_east.abs() * @length / 2.0 + @spine_south.abs() * F64(@width)
-  half_rows = @spine_south.abs() * @length / 2.0 + @spine_east.abs() * F64(@width)
+  slant = Slant.of(@spine.heading)
+  (x, y) = (in_tiles(@spine.x), in_tiles(@spine.y))
+  half_columns = slant.east.abs() * @length / 2.0 + slant.south.abs() * F64(@width)
+  half_rows = slant.south.abs() * @length / 2.0 + slant.east.abs() * F64(@width)
   var tiles = List<Tile>()
-  for row in whole(@y - half_rows)..=whole(@y + half_rows) {
-    for column in whole(@x - half_columns)..=whole(@x + half_columns) {
+  for row in whole(y - half_rows)..=whole(y + half_rows) {
+    for column in whole(x - half_columns)..=whole(x + half_columns) {
       tile = Tile { column, row }
-      if @covers(shape, tile) { tiles.push(tile) }
+      if @covers(shape, slant, tile) { tiles.push(tile) }
     }
   }
 
   tiles
 }
 
+fn in_tiles(half_tiles: Int) -> F64 { F64(half_tiles) / 2.0 }
+
 fn whole(position: F64) -> Int {
   position.floor().to_int() else panic("a mat is near the yard")
 }
 
-fn Frame.covers(self, shape: Shape, tile: Tile) -> Bool {
-  east = F64(tile.column) - @x
-  south = F64(tile.row) - @y
-  along = (east * @spine_east + south * @spine_south) / (@length / 2.0)
-  rightward = south * @spine_east - east * @spine_south
+// A crescent's hollow is this share as deep as its outer curve.
+const hollow_share = 0.6
+
+// The curves have to stay in floats, with their arithmetic in this order. Rounding decides a tile
+// whose center is exactly on one, so working them out any other way would change people's pictures.
+fn Frame.covers(self, shape: Shape, slant: Slant, tile: Tile) -> Bool {
+  east = F64(tile.column) - in_tiles(@spine.x)
+  south = F64(tile.row) - in_tiles(@spine.y)
+  along = (east * slant.east + south * slant.south) / (@length / 2.0)
+  rightward = south * slant.east - east * slant.south
   fullness = 1.0 - along * along  // This is 1 in the middle, and 0 at the tips.
   if fullness <= 0.0 { return false }
 
@@ -169,7 +168,7 @@ fn Frame.covers(self, shape: Shape, tile: Tile) -> Bool {
     :crescent => {
       // The hollow closes at the centers of the tip tiles, so that the crescent covers them.
       tip_fullness = 1.0 - (1.0 - 1.0 / @length).powi(2)
-      0.6 * (width - 1.0) * (fullness - tip_fullness) - 0.5 < rightward <= swell + 0.5
+      hollow_share * (width - 1.0) * (fullness - tip_fullness) - 0.5 < rightward <= swell + 0.5
     }
   }
 }

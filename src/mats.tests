@@ -312,10 +312,11 @@ test "a whole crescent keeps its tiles, and a broken one only gains a few along 
       expect gained.is_empty() == is_one_piece(inside) and gained.size <= width / 3
       for new in gained {
         // A horn that breaks is under a tile thick, and this is within half a tile of that.
-        (x, y) = (F64(new.column) - frame.x, F64(new.row) - frame.y)
-        depth = y * frame.spine_east - x * frame.spine_south
+        (x, y) = (F64(new.column) - F64(east) / 2.0, F64(new.row) - F64(south) / 2.0)
+        slant = Slant.of(frame.spine.heading)
+        depth = y * slant.east - x * slant.south
         edge = frame.length / 2.0 * (1.0 - (depth - 0.5) / F64(width - 1)).sqrt()
-        expect ((x * frame.spine_east + y * frame.spine_south).abs() - edge).abs() < 1.5
+        expect ((x * slant.east + y * slant.south).abs() - edge).abs() < 1.5
 
         // A mat that fitted in its yard still does.
         expect inside.any(it => it.column <= new.column)
