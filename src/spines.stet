@@ -40,13 +40,14 @@ pub fn Spine.nearest(self, tiles: [Tile], depth: Int) -> Tile? {
   best
 }
 
-// A tile that's m from the midpoint, and r to the right of the spine, is √(m² − 2 r depth + depth²)
-// from the center. Unlike `is_nearer`, this can't overflow, so a claim can ask it of any tile.
+// By Pythagoras, the square of a tile's distance from the center is that from the midpoint, less
+// what it gains by lying to the right, plus depth², which is the same for both tiles. Unlike
+// `is_nearer`, this can't overflow, so a claim can ask it of any tile.
 pub spec fn Spine.lies_nearer(self, tile: Tile, other: Tile, depth: Int) -> Bool {
   root_below(
-    @reach(tile) - @reach(other),
+    @midpoint_distance_squared(tile) - @midpoint_distance_squared(other),
     @heading.east * @heading.east + @heading.south * @heading.south,
-    @lean(tile, depth) - @lean(other, depth),
+    @rightward_gain(tile, depth) - @rightward_gain(other, depth),
   )
 }
 

@@ -1,16 +1,20 @@
 // Why one pass over the tiles finds the nearest.
 part of spines
 
-// This is m² in `lies_nearer`.
-spec fn Spine.reach(self, tile: Tile) -> Int {
+// The square of the tile's distance from the spine's midpoint, in half tiles.
+spec fn Spine.midpoint_distance_squared(self, tile: Tile) -> Int {
   (2 * tile.column - @x) * (2 * tile.column - @x) + (2 * tile.row - @y) * (2 * tile.row - @y)
 }
 
-// This is 2 r depth, times the length of `heading`.
-spec fn Spine.lean(self, tile: Tile, depth: Int) -> Int {
+// The center is `depth` half tiles to the right of the midpoint, so a tile gains by lying to the
+// right too. This is how much that takes off the square of its distance: twice `depth` for each
+// half tile that it's right of the spine. It's multiplied by the length of `heading`, to keep it
+// whole.
+spec fn Spine.rightward_gain(self, tile: Tile, depth: Int) -> Int {
   2 * depth * ((2 * tile.row - @y) * @heading.east - (2 * tile.column - @x) * @heading.south)
 }
 
+// Says whether factor × √square < limit.
 spec fn root_below(factor: Int, square: Int, limit: Int) -> Bool {
   signed_square(factor) * square < signed_square(limit)
 }
@@ -29,9 +33,9 @@ pub proof fn nearer_means_nearer(spine: Spine, tile: Tile, other: Tile, depth: I
     == (spine.distance_squared(tile, depth, length) < spine.distance_squared(other, depth, length))
 
   whole_root(
-    spine.reach(tile) - spine.reach(other),
+    spine.midpoint_distance_squared(tile) - spine.midpoint_distance_squared(other),
     length,
-    spine.lean(tile, depth) - spine.lean(other, depth),
+    spine.rightward_gain(tile, depth) - spine.rightward_gain(other, depth),
   )
 }
 
@@ -53,10 +57,10 @@ proof fn nearer_still(spine: Spine, a: Tile, b: Tile, c: Tile, depth: Int) {
   }
 
   roots_add(
-    spine.reach(a) - spine.reach(b),
-    spine.lean(a, depth) - spine.lean(b, depth),
-    spine.reach(b) - spine.reach(c),
-    spine.lean(b, depth) - spine.lean(c, depth),
+    spine.midpoint_distance_squared(a) - spine.midpoint_distance_squared(b),
+    spine.rightward_gain(a, depth) - spine.rightward_gain(b, depth),
+    spine.midpoint_distance_squared(b) - spine.midpoint_distance_squared(c),
+    spine.rightward_gain(b, depth) - spine.rightward_gain(c, depth),
     spine.heading.east * spine.heading.east + spine.heading.south * spine.heading.south,
   )
 }
