@@ -1,5 +1,5 @@
 // Reads a program. What it says is checked here, and whether it can be done is checked in evening.
-part calls, weaving
+part calls, spreading, weaving
 
 import ./bearing { Bearing }
 import ./ground { Direction, Side, Tile, Yard }
