@@ -65,14 +65,22 @@ pub fn begins_with(start: [u8], phrase: Str, is_whole_file: Bool) -> Bool? {
 
   for at, wanted in phrase.words().list() {
     word = found.get(at) else return if is_whole_file { false } else { none }
-
-    // The last word may have been cut short, as "please" is to "ple", or "island" to "is".
-    is_short = word.size <= wanted.size or courtesies.any(courtesy => word.size < courtesy.size)
-    if not is_whole_file and at == found.size - 1 and is_short { return none }
+    may_be_cut_short = not is_whole_file and at == found.size - 1
+    if may_be_cut_short and may_yet_match(word, wanted) { return none }
     if not word.equals_no_case_ascii(wanted) { return false }
   }
 
   true
+}
+
+// Says whether the rest of a word could still decide it. "Ya" may go on to be "yard", "is" to be
+// "island", and "ple" to be "please", which is left out. But "yak" is wrong however it goes on.
+fn may_yet_match(start: Str, wanted: Str) -> Bool {
+  is_start_of(start, wanted) or courtesies.any(courtesy => is_start_of(start, courtesy))
+}
+
+fn is_start_of(start: Str, word: Str) -> Bool {
+  word.first_bytes(start.size).equals_no_case_ascii(start)
 }
 
 fn without_mark(source: [u8]) -> [u8] { source.strip_prefix("\u{feff}") else source }

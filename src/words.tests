@@ -50,3 +50,19 @@ test "a number is whole and in range" {
 test "a line that isn't text is named" {
   expect lines(concat(["ok\n", [u8(255)]])) fails Mistake { line: 2, .. }
 }
+
+test "wherever a file is cut, its start gives the whole file's answer or none" {
+  first = each("yard", "YARD…", "yards", "yak", "please yard", "pleased yard", "then, the\nyard")
+  file = concat([first, each(" is", " is.land", " a is!", " an is", " # is"), each("", " 9")])
+  answer = begins_with(file, "yard is", is_whole_file: true)
+  expect answer is not none
+  for size in 0..=file.size {
+    early = begins_with(file[..size], "yard is", is_whole_file: false)
+    expect early is none or early == answer
+  }
+}
+
+test "a word that's already wrong needn't be read to its end" {
+  expect begins_with(each("<svg", "yak", "yard isl", "pleased"), "yard is", is_whole_file: false)
+    == false
+}
