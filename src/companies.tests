@@ -1,7 +1,7 @@
 // Calls to a company, from the program's words to its timetable.
 import ./evening
+import ./helpers { outcome }
 import ./script
-import ./timetable
 
 // A test's own lines begin on line 7. The leaves are 4 steps from either door.
 const household = """
@@ -13,12 +13,6 @@ const household = """
   Gather Oda and Ina as the sisters.
 
   """
-
-fn outcome(source: Str) -> Text {
-  plan = script.read(source)
-  over = evening.pass(plan) catch mistake { return "{mistake.line}: {mistake.explanation}" }
-  timetable.text(plan, over).lines().join("\n")
-}
 
 test "one stack's lifts in one beat are listed in the company's order" {
   expect outcome(household + "Sisters, fetch the leaves!") == """

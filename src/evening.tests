@@ -9,19 +9,22 @@ const household = """
 
   """
 
-fn outcome(calls: Str) -> Text {
+// Returns the beats of the lifts and of the evening's end, or else the refusal.
+fn lifts_and_end(calls: Str) -> Text {
   plan = script.read(household + calls)
   over = pass(plan) catch mistake { return "{mistake.line}: {mistake.explanation}" }
   "lifts at {over.lifts.flat_map(stack => stack.map(lift => lift.beat))}, over at {over.end}"
 }
 
 test "grandmothers work at the same time, each at her own pace" {
-  expect outcome("Ina, fetch the moon!\nOma, fetch the star!") == "lifts at [4, 9], over at 18"
-  expect outcome("Oma, fetch the moon!\nIna, fetch the star!") == "lifts at [21, 8], over at 42"
+  expect lifts_and_end("Ina, fetch the moon!\nOma, fetch the star!")
+    == "lifts at [4, 9], over at 18"
+  expect lifts_and_end("Oma, fetch the moon!\nIna, fetch the star!")
+    == "lifts at [21, 8], over at 42"
 }
 
 test "one grandmother's errands follow one another" {
-  expect outcome("Ina, fetch the moon, and wait 2 beats.\nIna, fetch the star!")
+  expect lifts_and_end("Ina, fetch the moon, and wait 2 beats.\nIna, fetch the star!")
     == "lifts at [4, 18], over at 26"
 }
 
@@ -42,7 +45,7 @@ test "to fetch a mat at a beat is to wait, and then fetch it" {
 }
 
 test "she may lift a mat by its edge, and comes home unasked" {
-  expect outcome(
+  expect lifts_and_end(
     "Oma, fetch the star!\nIna, walk 3 east by 1 north, wait until beat 50, lift the moon."
   ) == "lifts at [50, 9], over at 53"
 }
@@ -66,13 +69,13 @@ test "an impossible errand is explained, with its line" {
     ),
     ("Ina, fetch the moon!", "4: Nobody fetches the star, so it's left out in the rain."),
   )
-  expect outcome(calls) == expected
+  expect lifts_and_end(calls) == expected
 }
 
 const ring = "Weave the ring:\n  xxx\n  x.x\n  xxx\n"
 
 test "standing in a mat's gap, she isn't told that it was spread somewhere else" {
-  expect outcome(
+  expect lifts_and_end(
     ring + "Spread the hoop, shaped like the ring, at 6,7.\nIna, walk to 6,7, lift the hoop."
   )
     == "12: Ina can't lift the hoop, because she hasn't reached it. She's at 6,7, and its middle strand was laid at 6,6."
@@ -91,7 +94,7 @@ test "an unreached mat's explanation names the strand that she'd walk to, howeve
   plan = script.read(household + spread + "Ina, fetch the hoop, fetch the moon, fetch the star!")
   over = pass(plan)
   strand = over.journeys[0].stances[over.lifts[2][0].stance].tile
-  expect outcome(spread + "Ina, lift the hoop.")
+  expect lifts_and_end(spread + "Ina, lift the hoop.")
     .ends_with("She's at 1,5, and its middle strand was laid at {strand}.")
 }
 
@@ -114,7 +117,7 @@ test "a mat goes to whoever reaches it first, and the other is told" {
       "7: Ina can't lift the moon at beat 12, because Ina lifted it at beat 4, on line 7.",
     ),
   )
-  expect outcome(calls) == expected
+  expect lifts_and_end(calls) == expected
 }
 
 // Returns the tiles that Ina passes after she has walked to 10,10, until she stops to wait.
@@ -158,12 +161,12 @@ test "a route inside a route is mirrored with it, but a named place stays put" {
 }
 
 test "an impossible errand in a route names its own line, and the call's" {
-  expect outcome(hook + "\nIna, follow the hook 5 times.")
+  expect lifts_and_end(hook + "\nIna, follow the hook 5 times.")
     == "8: Ina can't walk from 5,1 to 5,0, which is past the fence. She was called on line 10."
 }
 
 test "routes that would never be done are refused, even if they take no time" {
-  expect outcome("""
+  expect lifts_and_end("""
     Teach the fidget:
       Walk to 1,5.
     Teach the vigil:
@@ -192,15 +195,15 @@ test "an evening has room for just a million steps and errands" {
 test "routes can't be nested without end" {
   var routes = "Teach r0:\n  Wait 1 beat.\n"
   for depth in 1..=300 { routes += "Teach r{depth}:\n  Follow r{depth - 1}.\n" }
-  expect outcome(routes + "Ina, follow r100, fetch moon, fetch star.")
+  expect lifts_and_end(routes + "Ina, follow r100, fetch moon, fetch star.")
     == "lifts at [5, 17], over at 25"
 
   // r198 is 199 routes deep.
-  expect outcome(routes + "Ina, follow r198, fetch moon, fetch star.")
+  expect lifts_and_end(routes + "Ina, follow r198, fetch moon, fetch star.")
     == "lifts at [5, 17], over at 25"
-  expect outcome(routes + "Ina, follow r199.")
+  expect lifts_and_end(routes + "Ina, follow r199.")
     == "609: Ina can't keep track of so many routes, each inside another."
-  expect outcome(routes + "Ina, follow r300.")
+  expect lifts_and_end(routes + "Ina, follow r300.")
     == "609: Ina can't keep track of so many routes, each inside another."
 }
 
@@ -239,7 +242,7 @@ test "each mat is lifted once, when the evening says, or else a line is named" {
 
 // After this, a test's own calls begin on line 10. The leaves are 2 steps from Ina, and 9 from Oma.
 fn with_leaves(height: Int, calls: Str) -> Text {
-  outcome("Spread the leaves, square, 1 by 1, at 3,5, stacked {height} high.\n\n\n{calls}")
+  lifts_and_end("Spread the leaves, square, 1 by 1, at 3,5, stacked {height} high.\n\n\n{calls}")
 }
 
 const tidy_up = "\nIna, fetch the moon, and fetch the star!"

@@ -1,7 +1,7 @@
+import ./helpers { tile }
+
 const yard = Yard { columns: 9, rows: 9 }
 const one_mat: List<Mat> = [Mat { tiles: [tile(3, 3), tile(4, 3)], middle: tile(3, 3) }]
-
-fn tile(column: Int, row: Int) -> Tile { Tile { column, row } }
 
 test "she takes every step of a slanting line, at her own pace" {
   var her = Journey(yard, one_mat, tile(1, 1), 3)

@@ -27,7 +27,7 @@ table Exit   | code: u8 {
 
 // With no ports, these two can't see a clock, a file or a source of chance, so the same program
 // always gives the same answer.
-fn draw(source: [u8]) -> Text uses nothing {
+pub fn draw(source: [u8]) -> Text uses nothing {
   plan = script.read(source)
   over = evening.pass(plan)
   mosaic.svg(shelters.rainfall(plan, over))

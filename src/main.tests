@@ -1,5 +1,6 @@
 // These tests run the real main on a simulated machine.
 import server/scenarios { CommandResult, check_all_or_nothing, read_file, run_command, write_file }
+import ./helpers { fills }
 
 const first: Str = embed "../examples/first.yard"
 const flower: Str = embed "../examples/flower.yard"
@@ -15,11 +16,6 @@ const dot = """
   Grandmother Ina comes out at 1,1, and takes 1 beat a step.
   Ina, fetch the dot!
   """
-
-// Returns the tiles' colors, in reading order.
-fn fills(picture: Str) -> List<Text> {
-  picture.lines().filter_map(line => line.strip_prefix(`<path fill="#`)?.first_bytes(6))
-}
 
 test "the same picture is printed or saved, from a file or from standard input" with scenarios {
   with_tool(() => {

@@ -1,4 +1,4 @@
-fn tile(column: Int, row: Int) -> Tile { Tile { column, row } }
+import ./helpers { tile }
 
 // Draws the mat in a yard of 9 by 5, with `@` for its middle.
 fn sketch(spread_mat: Mat?) -> Text {

@@ -3,7 +3,7 @@
 // but the streaks.
 import ./evening
 import ./ground { Tile }
-import ./mosaic
+import ./main { draw }
 import ./script
 import ./shelters
 
@@ -365,12 +365,7 @@ fn check_evening(setting: Setting, calls: [(Pick, Errand)]) {
       model.wet_beats((column, row)) * plan.storm.drops(Tile { column, row })
     })
 
-  expect picture(model.lines) == picture(model.written_out)
-}
-
-fn picture(lines: [Text]) -> Text {
-  plan = script.read(lines.join("\n"))
-  mosaic.svg(shelters.rainfall(plan, evening.pass(plan)))
+  expect draw(model.lines.join("\n")) == draw(model.written_out.join("\n"))
 }
 
 test "any evening gets the model's rain, and each impossible errand its own line" (

@@ -1,3 +1,5 @@
+import ./helpers { fills }
+
 test "the driest tile is bone white, and the wettest is darkest" {
   expect shades([[100, 400], [500, 496]]) == [[255, 127], [0, 25]]
 }
@@ -30,8 +32,7 @@ test "the picture has one path for each tile, in reading order" {
   picture = svg([[0, 8, 8], [8, 8, 0]])
   expect picture.starts_with(`<svg xmlns="http://www.w3.org/2000/svg" width="60" height="48"`)
   expect picture.ends_with("</svg>\n")
-  fills = picture.lines().filter_map(line => line.strip_prefix(`<path fill="#`)?.first_bytes(6))
-  expect fills == ["f6f0de", "121825", "121825", "121825", "121825", "f6f0de"]
+  expect fills(picture) == ["f6f0de", "121825", "121825", "121825", "121825", "f6f0de"]
 }
 
 test "a tile is drawn inside its own square" (x: u8, y: u8) {

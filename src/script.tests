@@ -1,6 +1,6 @@
-const opening = "The yard is 20 by 10.\nThe storm comes from the west.\n"
+import ./helpers { tile }
 
-fn tile(column: Int, row: Int) -> Tile { Tile { column, row } }
+const opening = "The yard is 20 by 10.\nThe storm comes from the west.\n"
 
 fn complaint(source: Str) -> Text {
   _ = read(source) catch mistake { return "{mistake.line}: {mistake.explanation}" }

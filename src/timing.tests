@@ -1,9 +1,6 @@
 // Fetching a mat at a given beat, from the program's words to its timetable and its picture.
-import ./evening
-import ./mosaic
-import ./script
-import ./shelters
-import ./timetable
+import ./helpers { outcome }
+import ./main { draw }
 
 // A test's own lines begin on line 5. The moon's middle is 15 beats from Oda's door.
 const household = """
@@ -13,12 +10,6 @@ const household = """
   Grandmother Oda comes out at 6,9, and takes 3 beats a step.
 
   """
-
-fn outcome(source: Str) -> Text {
-  plan = script.read(source)
-  over = evening.pass(plan) catch mistake { return "{mistake.line}: {mistake.explanation}" }
-  timetable.text(plan, over).lines().join("\n")
-}
 
 test "she lifts the mat at the beat that's given, from the soonest to the last" {
   (beat, expected) = each(
@@ -79,7 +70,7 @@ test "in a route, the beat still counts from the start of the evening" {
 }
 
 test "the picture shows when each mat was lifted" {
-  plan = script.read("""
+  picture = draw("""
     The yard is 5 by 1.
     The storm comes from the west.
     Spread the dusk, square, 1 by 1, at 3,1.
@@ -87,7 +78,7 @@ test "the picture shows when each mat was lifted" {
     Grandmother Ina comes out at 1,1, and takes 2 beats a step.
     Ina, fetch the dusk overhead at beat 10, and fetch the dawn at beat 40!
     """)
-  expect mosaic.svg(shelters.rainfall(plan, evening.pass(plan))) == """
+  expect picture == """
     <svg xmlns="http://www.w3.org/2000/svg" width="84" height="36" viewBox="0 0 168 72">
     <title>What the Rain Missed</title>
     <rect width="168" height="72" fill="#0b0f18"/>
