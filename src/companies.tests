@@ -1,6 +1,7 @@
-// Calls to a company, from the program's words to its timetable.
+// Calls to a company, from the program's words to its timetable and its picture.
 import ./evening
-import ./helpers { outcome }
+import ./helpers { fills, outcome }
+import ./main { draw }
 import ./script
 
 // A test's own lines begin on line 7. The leaves are 4 steps from either door.
@@ -204,4 +205,20 @@ test "a name may have a hyphen, or be in any script" {
     Pair, set off 10 beats apart, and walk 3 south!
     """)
     == "beat  6: Mary-Ann is indoors\nbeat 16: 春 is indoors"
+}
+
+test "a pair's picture shows where they parted, waited and rolled their mats up" {
+  picture = draw("""
+    The yard is 5 by 2.
+    The storm comes from the north.
+    Spread the leaves, square, 1 by 1, at 3,1, stacked 2 high.
+    Grandmother Ina comes out at 3,2, and takes 1 beat a step.
+    Grandmother Oda comes out at 3,2, and takes 3 beats a step.
+    Gather Ina and Oda as the sisters.
+    Teach the aside:
+      Walk 2 west, wait for each other, and roll it up.
+    Sisters, walk to the leaves, set off 4 beats apart, lift it, and follow the aside, in pairs!
+    """)
+  expect fills(picture).chunks(5).map(row => row.join(" "))
+    == ["121825 1e2c3e d2d2c4 1b2738 172130", "e0ddce 486375 9cabaa 859b9f 1b2738"]
 }

@@ -1,4 +1,4 @@
-import ./helpers { tile }
+import ./helpers { outcome, tile }
 
 // Draws the mat in a yard of 9 by 5, with `@` for its middle.
 fn sketch(spread_mat: Mat?) -> Text {
@@ -167,6 +167,29 @@ test "a weave repeats outward from the mat's middle, and she lifts it by a stran
 test "a deep crescent's middle is in its bow, whether it's upright or stretched" {
   layout = each(Layout.upright(tile(10, 10), 9, 9), Layout.stretched(tile(6, 6), tile(14, 6), 9))
   expect spread(:crescent, layout)?.middle == tile(10, 10)
+}
+
+test "stretched mats are fetched by the strands nearest their centers" {
+  expect outcome("""
+    The yard is 40 by 30.
+    The storm comes from the west.
+    Weave the bars:
+      x
+      .
+      x
+      x
+    Spread the veil, square, 4 wide, from 8,10 to 12,10, woven like the bars.
+    Spread the moon, a crescent, 9 wide, from 6,6 to 14,6.
+    Grandmothers Ina and Oda come out at 10,30, and take 1 beat a step.
+    Ina, fetch the veil at beat 19!
+    Oda, fetch the moon!
+    """)
+    == """
+      beat 19: Ina lifts the veil (line 11)
+      beat 20: Oda lifts the moon (line 12)
+      beat 38: Ina is indoors
+      beat 40: Oda is indoors
+      """
 }
 
 // Works out a stretched mat's center from its words, in floats, where the code has whole numbers.
@@ -358,4 +381,18 @@ test "a slanting square covers the tiles inside it and on its right edge, and no
       expect spread(:square, layout)?.tiles == expected
     }
   }
+}
+
+test "a slanting plank has no nick in its right edge, and no bump on its left" {
+  plank = """
+    The yard is 50 by 45.
+    The storm comes from the west.
+    Spread the plank, square, 4 wide, from 10,10 to 42,34.
+    Grandmother Ina comes out at 32,45, and takes 1 beat a step.
+
+    """
+  expect outcome(plank + "Ina, walk to 32,29, and lift the plank!")
+    == "beat 16: Ina lifts the plank (line 5)\nbeat 32: Ina is indoors"
+  expect outcome(plank + "Ina, walk to 32,24, and lift the plank!")
+    .starts_with("5: Ina can't lift the plank")
 }

@@ -1,9 +1,4 @@
-// Returns the beats that each tile spent in the rain.
-fn wet_beats(source: Str) -> List<List<Int>> {
-  plan = script.read(source)
-  drops = rainfall(plan, evening.pass(plan))
-  plan.yard.grid(tile => drops[tile.row - 1][tile.column - 1] / plan.storm.drops(tile))
-}
+import ./helpers { wet_beats }
 
 const lane = """
   The yard is 5 by 2.
@@ -129,19 +124,4 @@ test "a whole program gets the rain that a beat-by-beat model does" (
     Ina, {first_call}.
     Oma, {second_call}.
     """)
-}
-
-const moth: Str = embed "../examples/moth.yard"
-const sleeper: Str = embed "../examples/sleeper.yard"
-const flower: Str = embed "../examples/flower.yard"
-
-test "mirrored mats and mirrored routes make a symmetrical picture" {
-  for row in wet_beats(each(moth, sleeper)) { expect row == row.reversed() }
-}
-
-test "the flower is symmetrical, but for the fork that its pairs pass one after the other" {
-  for y, row in wet_beats(flower) { expect (row == row.reversed()) != (85 <= y + 1 <= 95) }
-  for row in wet_beats(flower.replace("set off 3 beats apart", "wait for each other")) {
-    expect row == row.reversed()
-  }
 }
