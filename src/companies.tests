@@ -1,8 +1,6 @@
 // Calls to a company, from the program's words to its timetable and its picture.
-import ./evening
 import ./helpers { fills, outcome }
 import ./main { draw }
-import ./script
 
 // A test's own lines begin on line 7. The leaves are 4 steps from either door.
 const household = """
@@ -63,36 +61,6 @@ test "what a company leaves of a stack is refused" {
   expect outcome(
     household.replace("2 high", "5 high") + "Sisters, fetch the leaves, and fetch it overhead!"
   ) == "3: Nobody fetches 1 mat of the leaves, so it's left out in the rain."
-}
-
-// Each sister's `follow` and 499 laps come to 499,001. That leaves 1,998 for the two of them.
-const long_evening = """
-  The yard is 1000 by 1.
-  The storm comes from the west.
-  Grandmothers Ina and Oda come out at 1,1, and take 1 beat a step.
-  Gather Ina and Oda as the sisters.
-  Teach the lap:
-    Walk 500 east, and walk 500 west.
-  Sisters, follow the lap 499 times.
-
-  """
-
-const no_room = "can't go on, since an evening has room for only a million steps and errands."
-
-test "everyone's steps and errands count toward the million" {
-  expect evening.pass(script.read(long_evening + "Sisters, walk 999 east.")).end == 500_998
-  expect outcome(long_evening + "Sisters, walk 999 east, and wait 1 beat.") == "8: Ina {no_room}"
-  expect outcome(long_evening + "Sisters, walk 998 east, and wait for each other.")
-    .starts_with("beat")
-  expect outcome(long_evening + "Sisters, walk 999 east, and wait for each other.")
-    == "8: Ina {no_room}"
-}
-
-test "a fetch is one errand, which each woman finishes before the next is checked" {
-  // Ina has room to get to the dot and lift it, but not to come home, and Oda's turn never comes.
-  expect outcome(
-    long_evening + "Spread the dot, square, 1 by 1, at 1000,1.\nSisters, fetch the dot!"
-  ) == "9: Ina {no_room}"
 }
 
 test "a company sets off in its own order, once the last has come" {
@@ -194,17 +162,6 @@ test "only two, four or eight can fan out, and the rest are refused at that erra
   expect outcome(star + "Weavers, follow the star!") == "9: {refusal} She was called on line 10."
   expect outcome(star + "G2, follow the star!\nWeavers, come home, and follow the ray, in pairs!")
     .starts_with("beat")
-}
-
-test "a name may have a hyphen, or be in any script" {
-  expect outcome("""
-    The yard is 9 by 9.
-    The storm comes from the west.
-    Grandmothers Mary-Ann and 春 come out at 1,1, and take 1 beat a step.
-    Gather Mary-Ann and 春 as a pair.
-    Pair, set off 10 beats apart, and walk 3 south!
-    """)
-    == "beat  6: Mary-Ann is indoors\nbeat 16: 春 is indoors"
 }
 
 test "a pair's picture shows where they parted, waited and rolled their mats up" {

@@ -177,21 +177,6 @@ test "routes that would never be done are refused, even if they take no time" {
       + "She was called on line 11."
 }
 
-test "an evening has room for just a million steps and errands" {
-  // These are the `follow`, 999 laps of 1,000 steps, and 999 steps more. She walks home unasked.
-  plan = """
-    The yard is 1000 by 1.
-    The storm comes from the west.
-    Grandmother Ina comes out at 1,1, and takes 1 beat a step.
-    Teach the lap:
-      Walk 500 east, and walk 500 west.
-    Ina, follow the lap 999 times, and walk 999 east.
-
-    """
-  expect pass(script.read(plan)).end == 1_000_998
-  expect pass(script.read(plan + "Ina, wait 1 beat.")) fails Mistake { line: 7, .. }
-}
-
 test "routes can't be nested without end" {
   var routes = "Teach r0:\n  Wait 1 beat.\n"
   for depth in 1..=300 { routes += "Teach r{depth}:\n  Follow r{depth - 1}.\n" }

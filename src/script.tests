@@ -1,11 +1,5 @@
 import ./helpers { tile }
-
-const opening = "The yard is 20 by 10.\nThe storm comes from the west.\n"
-
-fn complaint(source: Str) -> Text {
-  _ = read(source) catch mistake { return "{mistake.line}: {mistake.explanation}" }
-  "nothing is wrong"
-}
+import ./reading { complaint, household, opening, sample_errands }
 
 test "a yard is laid out" {
   script = read("""
@@ -96,12 +90,6 @@ test "a mistake in a stack is explained" {
   expect complaint(opening + "Spread the dot, square, 1 by 1, at 1,1, {ending}.")
     == "3: I expected {expected}."
 }
-
-const household = opening + """
-  Spread the moon, round, 3 by 3, at 5,5.
-  Grandmother Ina comes out at 1,5, and takes 1 beat a step.
-
-  """
 
 const any_errand =
   "an errand (fetch, walk, follow, lift, roll it up, unroll it, wait, set off or come home)"
@@ -273,38 +261,6 @@ test "a mistake in introducing several grandmothers is explained" {
   expect complaint(household + "Grandmothers {source}") == "5: {expected}"
 }
 
-const sample_errands = [
-  "fetch the moon",
-  "walk 1 east",
-  "follow the hop",
-  "lift the moon",
-  "roll it up",
-  "unroll it",
-  "wait 1 beat",
-  "set off 1 beat apart",
-  "come home",
-]
-
-test "there's a sample errand for each verb, even one that's added later" {
-  verb = each(verbs.Verb.all)
-  expect sample_errands.any(errand => errand.starts_with(verb.phrase))
-}
-
-test "a woman whose name begins a sentence can be called, and the sentence can still be used" {
-  name = each("Grandmothers", "Gather")
-  script = read(
-    household + """
-      Teach the hop:
-        Walk 1 east.
-      Grandmother {name} comes out at 1,1, and takes 1 beat a step.
-      Grandmothers Oda and Tove come out at 1,1, and take 1 beat a step.
-      Gather Oda and {name} as the sisters.
-      {name}, {each(sample_errands)}!
-      """
-  )
-  expect script.companies == [[2, 1]] and script.calls.map(call => call.called) == [:grandmother(1)]
-}
-
 // After this, a test's own lines begin on line 7.
 const sisters = household + """
   Grandmothers Oda and Tove come out at 1,1, and take 1 beat a step.
@@ -349,83 +305,4 @@ test "a mistake in gathering a company is explained" {
     ("Grandmothers Edda and Sisters come", "There's already a company called Sisters, on line 6."),
   )
   expect complaint(sisters + source) == "7: {expected}"
-}
-
-test "a list of names isn't silently miscounted" {
-  (women, expected) = each(
-    ("Ina & Oda", `"&" has no letter in it, so it can't be a name.`),
-    ("A, B and C", `"A" is a word that doesn't matter, so it can't be a name.`),
-  )
-  expect complaint(
-    opening + """
-      Grandmothers {women} come out at 1,1, and take 1 beat a step.
-      Gather {women} as the sisters.
-      Sisters, set off 10 beats apart, and walk 3 south!
-      """
-  ) == "3: {expected}"
-}
-
-const good_names = ["Edda", "Mary-Ann", "春", "Å", "Ω", "Aa", "B", "&c", "G1", "-a"]
-const letterless_names = ["&", "+", "-", "—", "/", "&&", "-1", "٣", "👵", "\u{301}", "\u{a0}"]
-const articles = ["A", "a"]
-
-fn expected_complaint(line: Int, names: [Str]) -> Text {
-  bad = names.first_where(name => not good_names.has(name)) else return "nothing is wrong"
-  reason = if articles.has(bad) { "is a word that doesn't matter" } else { "has no letter in it" }
-  "{line}: \"{bad}\" {reason}, so it can't be a name."
-}
-
-test "each name that's introduced becomes one woman, or else the first bad one is refused" {
-  var women: List<Str> = copy good_names[..each(0..=2)]
-  women.insert(
-    each(0..=women.size),
-    each(each(good_names[2..], letterless_names[..], articles[..])),
-  )
-  listed = women.join(each(" ", ", ", " and ", ". Then "))
-  source = opening
-    + if women.size == 1 {
-      "Grandmother {listed} comes out at 1,1, and takes 1 beat a step."
-    } else {
-      "Grandmothers {listed} come out at 1,1, and take 1 beat a step."
-    }
-
-  expect complaint(source) == expected_complaint(3, women)
-  if women.all(name => good_names.has(name)) {
-    expect read(source).roster.grandmothers.entries.map(it => it.name).join("|") == women.join("|")
-    expect read(source).grandmothers.size == women.size
-  }
-}
-
-test "\"a\" is refused anywhere among the women who are gathered" {
-  var women: List<Str> = ["Edda", "B"]
-  women.insert(each(0..=2), each(articles))
-  expect complaint(
-    opening + """
-      Grandmothers Edda, B and {each("Oda", "As", "Gather")} come out at 1,1, and take 1 beat a step.
-      Gather {women.join(each(" ", ", ", " and "))} as a pair.
-      """
-  ) == expected_complaint(4, women)
-}
-
-test "a number isn't a name either" {
-  expect complaint(opening + "Grandmother 7 comes out")
-    == `3: I expected a name for the grandmother, but found "7".`
-  expect complaint(opening + "Grandmothers Ina, 7 and Oda come out")
-    == `3: I expected "come out at", but found "7".`
-}
-
-test "elsewhere \"a\" doesn't matter, and only a woman's name needs a letter" {
-  name = each("Tove", "As", "Gather", "Grandmothers")
-  script = read(
-    opening + """
-      Spread a *, a square, 1 by 1, at 1,1.
-      A grandmother {name} comes a out at a 1,1, and takes 1 beat a step.
-      A grandmothers Ina and Oda come out a at 1,1, and take 1 beat a step.
-      A gather Ina and {name} as a pair a.
-      Gather Ina and Oda as a &.
-      A {name}, a fetch a *!
-      """
-  )
-  expect script.companies == [[1, 0], [1, 2]]
-  expect script.calls.map(call => call.called) == [:grandmother(0)]
 }

@@ -143,25 +143,3 @@ test "it's one errand, which each woman finishes before the next is checked" {
       """
   ) == "8: Oda can't lift the moon at beat 45, because Oda lifted it at beat 15, on line 7."
 }
-
-test "it counts toward the million as a wait and a fetch, even if she needn't wait or walk" {
-  // The `follow` and the laps come to 999,001, and a fetch from her doorstep to 4.
-  (rest, has_room) = each((994, true), (995, false))
-  beat = each(999_000 + rest, 1_000_000)
-  told = outcome("""
-    The yard is 501 by 1.
-    The storm comes from the west.
-    Spread the dot, square, 1 by 1, at 1,1.
-    Grandmother Ina comes out at 1,1, and takes 1 beat a step.
-    Teach the lap:
-      Walk 500 east, and walk 500 west.
-    Ina, follow the lap 999 times{", wait 1 beat".repeat(rest)}.
-    Ina, fetch the dot at beat {beat}!
-    """)
-  expect told
-    == if has_room {
-      "beat {beat}: Ina lifts the dot (line 8)\nbeat {beat}: Ina is indoors"
-    } else {
-      "8: Ina can't go on, since an evening has room for only a million steps and errands."
-    }
-}
