@@ -21,24 +21,24 @@ const compass = [
   ("northwest", (-1, -1)),
 ]
 
-// These can be called: each of the three women alone, and each company of them in each order.
-const parties: List<List<Int>> = [
-  [0],
-  [1],
-  [2],
-  [0, 1],
-  [1, 0],
-  [0, 2],
-  [2, 0],
-  [1, 2],
-  [2, 1],
-  [0, 1, 2],
-  [0, 2, 1],
-  [1, 0, 2],
-  [1, 2, 0],
-  [2, 0, 1],
-  [2, 1, 0],
+// A party is whoever is called, in order: a woman alone, or a company.
+type Party = List<Int>
+
+const g1: Party = [0]
+const g2: Party = [1]
+const g3: Party = [2]
+const pairs: List<Party> = [g1 + g2, g2 + g1, g1 + g3, g3 + g1, g2 + g3, g3 + g2]
+
+const trios: List<Party> = [
+  g1 + g2 + g3,
+  g1 + g3 + g2,
+  g2 + g1 + g3,
+  g2 + g3 + g1,
+  g3 + g1 + g2,
+  g3 + g2 + g1,
 ]
+
+const parties: List<Party> = [g1, g2, g3] + pairs + trios
 
 // A woman is G1, and a company G1-G3.
 fn name(party: [Int]) -> Text { party.map(who => "G{who + 1}").join("-") }
@@ -114,7 +114,7 @@ fn Model.new(setting: Setting) -> Model {
     model.walkers.push(Walker { door, pace, at: door })
   }
 
-  for party in parties[3..] {
+  for party in pairs + trios {
     model.lines.push("Gather {name(party).replace("-", ", ")} as {name(party)}.")
   }
 
@@ -344,9 +344,9 @@ fn Model.try_call(edit self, party: [Int], errand: Errand) {
   self = tried
 }
 
-fn check_evening(setting: Setting, calls: [(Pick, Errand)]) {
+fn check_evening(setting: Setting, calls: [(Party, Errand)]) {
   var model = Model(setting)
-  for (party, errand) in calls { model.try_call(parties[party % parties.size], errand) }
+  for (party, errand) in calls { model.try_call(party, errand) }
   for mat in 1..=3 {
     for _ in model.rugs[mat - 1].lifts.size..setting.heights[mat - 1] {
       expect blame(model) == (2 + 5 * mat, "Nobody")  // That's where it was spread.
@@ -372,13 +372,24 @@ test "any evening gets the model's rain, and each impossible errand its own line
   setting: Setting,
   calls: List<(Pick, Errand)>,
 ) {
-  check_evening(setting, calls)
+  check_evening(setting, calls.map(((pick, errand)) => (parties[pick % parties.size], errand)))
+}
+
+// Three solid mats, in stacks of 3, 2 and 1. The tests below change what they need to.
+const three_stacks = Setting {
+  columns: 7,
+  rows: 7,
+  from: 3,
+  crossing: 5,
+  mats: [(3, 3, [true; 9]), (1, 5, [true; 9]), (5, 1, [true; 9])],
+  heights: [3, 2, 1],
+  grandmothers: [(0, 1), (21, 2), (6, 3)],
 }
 
 test "woven mats that cross on slanting paths get the model's rain, in every storm" {
   (x, o) = (true, false)
   setting = Setting {
-    columns: 7,
+    ..three_stacks,
     rows: 6,
     from: each(0..8),
     crossing: each(0, 5, 23),
@@ -388,37 +399,26 @@ test "woven mats that cross on slanting paths get the model's rain, in every sto
       (5, 4, [o, x, o, x, o, x, o, x, x]),
     ],
     heights: each([1, 1, 1], [2, 3, 1]),
-    grandmothers: [(0, 1), (21, 2), (6, 3)],
   }
 
   check_evening(setting, [
-    (0, :walk_and_lift(1, 2)),
-    (1, :walk_and_lift(2, 0)),
-    (0, :walk(3, 3)),
-    (2, :fetch(2, false)),
-    (1, :walk_to(6, 2)),
-    (0, :roll_up),
-    (0, :walk(7, 1)),
-    (0, :unroll),
-    (0, :wait_until(14)),
-    (0, :come_home),
-    (0, :fetch(3, true)),
+    (g1, :walk_and_lift(1, 2)),
+    (g2, :walk_and_lift(2, 0)),
+    (g1, :walk(3, 3)),
+    (g3, :fetch(2, false)),
+    (g2, :walk_to(6, 2)),
+    (g1, :roll_up),
+    (g1, :walk(7, 1)),
+    (g1, :unroll),
+    (g1, :wait_until(14)),
+    (g1, :come_home),
+    (g1, :fetch(3, true)),
   ])
 }
 
 test "companies that share a woman and a stack leave the picture that they would if written out" {
-  setting = Setting {
-    columns: 7,
-    rows: 7,
-    from: each(0..8),
-    crossing: 5,
-    mats: [(3, 3, [true; 9]), (1, 5, [true; 9]), (5, 1, [true; 9])],
-    heights: [3, 2, 1],
-    grandmothers: [(0, 1), (21, 2), (6, 3)],
-  }
-
-  (trio, pair) = (each(9..15), 6)
-  check_evening(setting, [
+  (trio, pair) = (each(trios), g3 + g1)
+  check_evening(Setting { ..three_stacks, from: each(0..8) }, [
     (trio, :walk_and_lift(1, 2)),
     (trio, :set_off(2)),
     (trio, :walk(5, 3)),
@@ -430,19 +430,9 @@ test "companies that share a woman and a stack leave the picture that they would
 }
 
 test "a company that fetches at a beat leaves the picture that it would with its waits written out" {
-  setting = Setting {
-    columns: 7,
-    rows: 7,
-    from: 3,
-    crossing: 5,
-    mats: [(3, 3, [true; 9]), (1, 5, [true; 9]), (5, 1, [true; 9])],
-    heights: [3, 2, 1],
-    grandmothers: [(0, 1), (21, 2), (6, 3)],
-  }
-
   // The three can come to the first mat by beats 3, 6 and 9.
-  (trio, pair) = (each(9..15), 6)
-  check_evening(setting, [
+  (trio, pair) = (each(trios), g3 + g1)
+  check_evening(three_stacks, [
     (trio, :fetch_at(1, true, each(2, 5, 8, 9, 10))),
     (pair, :fetch_at(3, false, 45)),  // This is one lift too many.
     (pair, :walk_to(6, 0)),
