@@ -38,15 +38,17 @@ for way in name link redirect pipe named_pipe; do
     cat "$original" > mine.yard
     give $way $mode > expected
 
+    # With Ina renamed Una, it's a program, but not the one that's being drawn.
     out=other.yard
     tr I U < mine.yard > $out
     code=0
     give $way -o $out $mode 2> err || code=$?
     if [ $code != 2 ] || ! tr I U < mine.yard | cmp -s - $out; then complain "it wasn't kept"; fi
 
-    tr y w < mine.yard > same_size
+    # This differs from the program only in its first word, which is enough to have it replaced.
+    sed 's/The yard is/The ward is/' mine.yard > not_a_program
     rm -f new
-    for out in same_size new; do
+    for out in not_a_program new; do
       give $way -o $out $mode && cmp -s expected $out || complain "the output wasn't saved"
     done
 
