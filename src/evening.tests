@@ -1,3 +1,5 @@
+import ./helpers { outcome }
+
 // A test's own calls begin on line 7.
 const household = """
   The yard is 12 by 9.
@@ -152,6 +154,19 @@ test "a route can be repeated, mirrored, turned and grown" {
     ("2 times, growing", "10,9 11,9 11,8 11,7 12,7 13,7"),
   )
   expect path(hook, "follow the hook {manner}") == expected
+}
+
+test "a route can be turned, grown and upside down all at once" {
+  expect outcome("""
+    The yard is 20 by 20.
+    The storm comes from the west.
+    Spread the seed, square, 1 by 1, at 8,4.
+    Grandmother Ina comes out at 10,20, and takes 2 beats a step.
+    Teach the hook:
+      Walk 1 north, then walk 2 east.
+    Ina, walk to 10,10, follow the hook 3 times, turning right, growing, upside down, and lift the seed!
+    """)
+    == "beat 56: Ina lifts the seed (line 7)\nbeat 88: Ina is indoors"
 }
 
 test "a route inside a route is mirrored with it, but a named place stays put" {

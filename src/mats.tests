@@ -192,6 +192,18 @@ test "stretched mats are fetched by the strands nearest their centers" {
       """
 }
 
+test "a mat that's spread opposite is fetched by the mirror image of its twin's middle" {
+  expect outcome("""
+    The yard is 12 by 5.
+    The storm comes from the west.
+    Spread the dusk, square, 4 by 2, at 3,2.
+    Spread the dawn opposite the dusk.
+    Grandmother Ina comes out at 1,2, and takes 1 beat a step.
+    Ina, fetch the dusk, and fetch the dawn!
+    """)
+    == "beat  2: Ina lifts the dusk (line 6)\nbeat 13: Ina lifts the dawn (line 6)\nbeat 22: Ina is indoors"
+}
+
 // Works out a stretched mat's center from its words, in floats, where the code has whole numbers.
 fn center_by_hand(shape: Shape, from: Tile, to: Tile, width: Int) -> (F64, F64) {
   (x, y) = (F64(from.column + to.column) / 2.0, F64(from.row + to.row) / 2.0)
@@ -287,6 +299,17 @@ test "a slanting crescent's horns aren't cut off" {
     Layout.stretched(tile(25, 25), tile(29, 30), 14),
   )
   expect spread(:crescent, layout) is some(mat) and is_one_piece(mat.tiles)
+}
+
+test "she can lift a crescent by a tile that joins a horn to it" {
+  expect outcome("""
+    The yard is 20 by 20.
+    The storm comes from the west.
+    Spread the moon, a crescent, 9 wide, from 10,8 to 12,9.
+    Grandmother Ina comes out at 9,20, and takes 1 beat a step.
+    Ina, walk to 9,9, and lift the moon!
+    """)
+    == "beat 11: Ina lifts the moon (line 5)\nbeat 22: Ina is indoors"
 }
 
 test "a mat with no weave is one piece, with both its tips, at any slant" {

@@ -30,6 +30,18 @@ test "a woman whose name begins a sentence can be called, and the sentence can s
   expect script.companies == [[2, 1]] and script.calls.map(call => call.called) == [:grandmother(1)]
 }
 
+test "Please doesn't matter in a list of names, but Gather and As are women" {
+  expect outcome("""
+    The yard is 9 by 9.
+    The storm comes from the west.
+    Grandmothers Gather, Please and As come out at 1,1, and take 1 beat a step.
+    Gather As and Gather as a pair.
+    Gather, wait 5 beats!
+    Pair, set off 2 beats apart, and walk 1 south!
+    """)
+    == "beat 7: As is indoors\nbeat 9: Gather is indoors"
+}
+
 test "a list of names isn't silently miscounted" {
   (women, expected) = each(
     ("Ina & Oda", `"&" has no letter in it, so it can't be a name.`),

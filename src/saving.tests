@@ -156,3 +156,25 @@ test "an empty file, an old picture or an old timetable is replaced" with scenar
     check_saving("beat 0: Ina is indoors\n", is_program: false)
   })
 }
+
+test "an unfinished draft is spared, and notes that only begin like one are replaced"
+    with scenarios {
+  with_tool(() => {
+    check_saving("\u{feff}Please, the YARD  # not done yet\n\nis... somewhere\n", is_program: true)
+
+    write_file("notes.txt", "The yard island\n")
+    program = bare_yard + "\nGrandmother Ina comes out at 1,1, and takes 1 beat a step.\n"
+    expect run_command("--timetable -o notes.txt", input: program) == CommandResult {}
+    expect read_file("notes.txt") == "beat 0: Ina is indoors\n"
+  })
+}
+
+test "a line that can't be read comes before an impossible errand, or a file to spare"
+    with scenarios {
+  with_tool(() => {
+    refusal = run_command("-o dot.yard", input: dot + "\nIna, walk 5 east!\nIna, fly!\n")
+    expect refusal.exit_code == 1 and refusal.stdout == ""
+    expect refusal.stderr.contains("line 7: I expected an errand")
+    expect read_file("dot.yard") == dot
+  })
+}

@@ -92,6 +92,34 @@ test "the picture shows when each mat was lifted" {
     """
 }
 
+test "so does that of a woven mat under a crossing storm" {
+  picture = draw("""
+    The yard is 4 by 2.
+    The storm comes from the east, crossing in 6 beats.
+    Weave the check:
+      x.
+      .x
+    Spread the veil, square, 3 by 2, at 3,1, woven like the check.
+    Grandmother Ina comes out at 1,1, and takes 2 beats a step.
+    Ina, fetch the veil overhead at beat 20!
+    """)
+  expect picture == """
+    <svg xmlns="http://www.w3.org/2000/svg" width="72" height="48" viewBox="0 0 144 96">
+    <title>What the Rain Missed</title>
+    <rect width="144" height="96" fill="#0b0f18"/>
+    <path fill="#8ea2a4" d="M25 26 48 25 46 46 25 47z"/>
+    <path fill="#789098" d="M50 25 71 25 70 48 48 47z"/>
+    <path fill="#eae6d5" d="M72 26 96 26 94 48 73 48z"/>
+    <path fill="#121825" d="M98 25 120 25 119 47 96 46z"/>
+    <path fill="#8fa2a4" d="M25 50 47 50 47 71 26 70z"/>
+    <path fill="#f6f0de" d="M48 50 70 48 71 70 48 70z"/>
+    <path fill="#607c8a" d="M73 48 94 48 95 72 73 71z"/>
+    <path fill="#eae6d5" d="M97 49 118 49 119 71 97 71z"/>
+    </svg>
+
+    """
+}
+
 test "if she can't come to its middle in time, the explanation says when she could" {
   (before, beat, soonest) = each(
     ("", 14, 15),
