@@ -1,47 +1,63 @@
 # What the Rain Missed
 
-A drawing language. You spread pandanus mats in a yard, say where the storm comes from, and call
-grandmothers to fetch the mats in. Rain does all the drawing, and you get an SVG mosaic of the yard
-once everyone has gone indoors. A mat fetched early leaves a faint patch, the one fetched last leaves
-a bone-white shape, and one carried overhead trails a pale path.
+This is a small language for drawing, and a command that runs it. In a program, you spread pandanus mats
+in a yard, say where the storm comes from, and call grandmothers to fetch the mats in. Rain does all
+the drawing, and you get an SVG mosaic of the yard once everyone has gone indoors. A mat that's fetched
+early leaves a faint patch, the one that's fetched last leaves a bone-white shape, and one that's
+carried overhead trails a pale path.
 
-    The yard is 48 by 30.
-    The storm comes from the west.
+## A first picture
 
-    Spread the early-one, square, 9 by 9, at 10,12.
-    Spread the traveler, a leaf, 5 wide, from 24,3 to 24,11.
-    Spread the moon, round, 13 by 13, at 38,12.
+Run `stet build` at the top of the project. That writes the command to tmp/main, and the command calls
+itself `rain` in its messages. Then save this program as dusk.yard.
 
-    Grandmother Ina comes out at 24,30, and takes 1 beat a step.
-    Grandmother Oda comes out at 24,30, and takes 4 beats a step.
+```yard
+The yard is 18 by 9.
+The storm comes from the west.
 
-    Ina, fetch the early-one!
-    Oda, fetch the traveler overhead!
-    Ina, wait until beat 200, then fetch the moon!
+Spread the pebble, round, 3 by 3, at 3,4.
+Spread the traveler, square, 3 by 1, at 8,2.
+Spread the moon, round, 5 by 5, at 15,4.
 
-That's examples/first.yard. Beside it are a moth, a spiral, a sleeper, and a flower that takes a
-company of sixteen.
+Grandmother Ina comes out at 8,9, and takes 1 beat a step.
+Grandmother Oda comes out at 8,9, and takes 2 beats a step.
 
-## Running it
+Ina, fetch the pebble!
+Oda, fetch the traveler overhead!
+Ina, fetch the moon at beat 60!
+```
 
-    stet build                                  # makes tmp/main
-    tmp/main examples/moth.yard -o moth.svg     # open this in a browser
-    tmp/main < examples/spiral.yard > spiral.svg
-    tmp/main examples/sleeper.yard --timetable  # when each mat is lifted
+This draws it, and saves a picture that you can open in a browser.
 
-An impossible errand gets an explanation, exit code 1 and no picture. The code is 2 if the command
-line is wrong or the program can't be read, and 3 if the output can't be written.
+```console
+$ tmp/main dusk.yard -o dusk.svg
+```
 
-    rain: line 8: Ina can't lift the moon, because she hasn't reached it. She's at 3,5, and its middle strand was laid at 5,5.
+![A dark yard, with a faint patch, a pale path and a bone-white moon](docs/dusk.svg)
 
-`-o` never replaces a file that begins as a program does, with the words `yard is`. They can be in any
-capitals, and after a byte-order mark, blank lines, comments, and the words and punctuation that don't
-matter. It says that the file holds a program, and exits with 2. **Any other file is replaced,** even a
-program whose first words are mistyped, or one that's saved as UTF-16. A file that can't be read is
-left alone, with exit code 3.
+The pebble is the faint patch in the west, and the moon is the white shape in the east. Between them,
+Oda has carried the traveler south to her door. The timetable tells you when each mat was lifted, which
+is what decides its shade.
 
-The examples take a moment. Time grows with a mat's area times the steps and waits for which it's
-held overhead, so a mat of 1,000 by 1,000 takes about a minute for 24,000 of them.
+```console
+$ tmp/main dusk.yard --timetable
+beat  5: Ina lifts the pebble (line 11)
+beat 14: Oda lifts the traveler (line 12)
+beat 28: Oda is indoors
+beat 60: Ina lifts the moon (line 13)
+beat 67: Ina is indoors
+```
+
+An impossible errand gets an explanation, and no picture. Here the same program asks for the moon at
+beat 12 instead of 60.
+
+```console
+$ sed 's/beat 60/beat 12/' dusk.yard | tmp/main
+rain: line 13: Ina can't fetch the moon at beat 12, because she can't reach its middle until beat 17.
+```
+
+There are five larger programs in examples/. Begin with first.yard, and then try the moth, the spiral,
+the sleeper, and the flower, which takes a company of sixteen.
 
 ## The language
 
@@ -105,7 +121,8 @@ spread `opposite` a stack is as high, unless it gives its own height.
 Her name needs at least one letter, of any script, so `&` is refused. It's one word, so write
 `Mary-Ann`: in a list, `Mary Ann` is two women. `A` or `a` can't be a name, and is refused among the
 women's names in a `Grandmother`, `Grandmothers` or `Gather` line. Elsewhere it doesn't matter, as in
-`Gather Ina and Oda as a pair`. `The`, `And`, `Then` and `Please` don't matter in a list of names either.
+`Gather Ina and Oda as a pair`. `The`, `And`, `Then` and `Please` don't matter anywhere, even in a list
+of names.
 
 Her door is a tile on the edge of the yard. All the grandmothers start at beat 0 and work at the
 same time. Each does her own errands in order, carries one mat at a time, and comes home when she's
@@ -177,33 +194,111 @@ which combine with the others, and with routes inside routes.
 
 For a woman who's called alone, these errands take no time, and these manners change nothing.
 
+## The command
+
+    tmp/main [FILE] [-o FILE] [--timetable]
+
+It reads the program from FILE, or else from standard input. It prints the picture, or with
+`--timetable` the timetable, unless `-o` names a file to save that in.
+
+| Exit code | What it means |
+|-|-|
+| 0 | The picture or the timetable was printed or saved. |
+| 1 | The program has a mistake in it, such as an impossible errand. |
+| 2 | The command line is wrong, the program's file can't be read, or `-o` names a program. |
+| 3 | The output can't be written. |
+
+`-o` never replaces a file that begins as a program does, with the words `yard is`. They can be in any
+capitals, and after a byte-order mark, blank lines, comments, and the words and punctuation that don't
+matter. It says that the file holds a program, and exits with 2. **Any other file is replaced,** even a
+program whose first words are mistyped, or one that's saved as UTF-16. A file that can't be read is
+left alone, with exit code 3.
+
+The examples take a moment. Time grows with a mat's area times the steps and waits for which it's
+held overhead, so a mat of 1,000 by 1,000 takes about a minute for 24,000 of them.
+
 ## What's proved, and what's tested
+
+What's proved holds for every program, and what's only tested has been tried on some. `stet prove` checks
+the first, and `stet test --scripts` the second.
 
 The proofs start from a program that has been read, and stop at the tiles' shades. They're about
 runs that finish, and don't rule out a crash or running out of memory. The claims share a few
 one-line definitions with the code, such as what's inside the yard and how far apart two tiles are.
 
-Proved:
+### Reading a program, and spreading its mats
+
+These are proved:
 - Each mat lies inside the yard, with its middle on a strand, and each door is on the yard's edge.
 - When a mat is spread from a shape or a weave, no strand is nearer its center than its middle is.
+
+These are only tested:
+- The language is read as this page describes, and mats get their shapes and heights. A mat with no
+  weave is one piece.
+- A mat's center is where this page says, the right strand wins a tie for its middle, and `opposite`
+  mirrors it.
+
+### Walks, lifts and routes
+
+These are proved:
 - A grandmother starts at her own door, stays in the yard, and moves only to a neighboring tile, in
   exactly the beats that her step takes. A walk that she finishes ends where it was aimed.
 - A mat only comes into her hands while she stands on it, and only leaves them at her door.
 - Each mat is lifted exactly once, so a stack is lifted just as many times as it's high. Whoever holds
   one of its mats took it by a lift of her own. While she holds a single mat, it isn't on the ground,
   and nobody else ever has it.
-- A company that's gathered has two or more women, and none of them twice.
+- A woman who carries out a fetch at a beat lifts the mat at exactly that beat. Until she sets out, she
+  stays on her tile. The beat is impossible just if she can't walk to the mat's middle by then, and
+  her wait counts as one toward the million.
 - The evening ends as the last grandmother comes in, with everyone at her door and empty-handed.
+
+These are only tested:
+- Each errand does what its words say, in its turn. A walk by the compass is aimed at the right tile,
+  and a walk is straight. Generated programs without routes are compared with a beat-by-beat model, in
+  all eight storms, with stacks of woven mats, slanting walks and impossible errands.
+- Routes are repeated, mirrored, turned, grown and nested as their words say. Generated routes are
+  compared with their walks, spelled out.
+- The beat that's written after a `fetch` reaches each woman unchanged, in a company or a route. The
+  model's programs fetch at a beat too, and have to leave the same picture as they do with plain waits
+  and fetches.
+
+### Companies
+
+These are proved:
+- A company that's gathered has two or more women, and none of them twice.
+- A woman who waits for the others, or sets off apart, stays on her tile with her mat as it was, until
+  just when her turn is due.
+
+These are only tested:
+- A call reaches each woman of a company at the right beat and in her own place, which decide when her
+  turn is due. The model's programs call companies too, and each has to leave the same picture as it
+  does with every woman's mats, errands and waits written out.
+- Routes are fanned out and paired as their words say. The generated routes are followed by one, two,
+  four or eight women.
+
+### Mistakes
+
+These are proved:
 - A walk, a lift, a wait or any other simple errand is refused just when it's impossible, or takes the
   evening past its million steps and errands. Fanning out is impossible just in a company that isn't of
   two, four or eight. For a `fetch`, this is proved of each part, such as its walk or its lift.
 - Such a refusal names the errand's line. For one lift too many, it names the latest in time of that
   mat's lifts that have been checked so far.
-- A woman who waits for the others, or sets off apart, stays on her tile with her mat as it was, until
-  just when her turn is due.
-- A woman who carries out a fetch at a beat lifts the mat at exactly that beat. Until she sets out, she
-  stays on her tile. The beat is impossible just if she can't walk to the mat's middle by then, and
-  her wait counts as one toward the million.
+- If a mistake is found in the program's words or its errands, no picture is printed or saved, and the
+  exit code is 1.
+
+These are only tested:
+- A program with no mistake in it gets its picture. A whole fetch or route is carried out whenever each
+  of its parts can be, unless routes nest 200 deep.
+- An explanation has the right words and numbers, such as the soonest beat at which she could reach a
+  mat, and names the right woman.
+- The right line is blamed for a mistake in reading or a mat that nobody fetches, and each errand is
+  given the line that it's written on. A sample program with every kind of line and errand is damaged a
+  word at a time, and has to be drawn or to blame exactly the line that's expected.
+
+### Rain and shades
+
+These are proved:
 - From when the storm reaches a tile until the evening ends, the tile gets rain in exactly the beats in
   which no mat shelters it. A mat shelters the tiles under its strands until it's lifted, and a stack
   until its last mat is. A mat that's held overhead shelters the tiles one step downwind of its strands.
@@ -214,38 +309,21 @@ Proved:
 - A tile is bone white just if none is drier and it missed at least half of the rain that the wettest
   got. In between, paleness goes by the square root of the rain missed. A tile that missed 1% of the
   wettest's rain has a shade of at least 25, and one that missed less has at most 36.
-- If a mistake is found in the program's words or its errands, no picture is printed or saved, and the
-  exit code is 1.
+
+These are only tested:
+- The streaks in the rain run with the wind.
+- The rainfall is handed on to be shaded, and the shades are turned into colors and SVG. All 256 colors
+  are in order.
+
+### What's printed and saved
+
+These are proved:
 - A file is only saved after it has passed the check for holding a program.
+- The same program always makes the same picture, since the compiler checks that drawing uses no clock,
+  file or source of chance.
 
-The compiler checks that drawing uses no clock, file or source of chance, so a program always makes the
-same picture.
-
-Only tested:
-- Reading the language, and the mats' shapes and heights. That includes that a mat with no weave is one
-  piece.
-- Where a mat's center is, which strand wins a tie for its middle, and that `opposite` mirrors it.
-- The explanations' words and numbers, such as the soonest beat at which she could reach a mat.
-- That a program with no mistake in it gets its picture. That includes that a whole fetch or route is
-  carried out whenever each of its parts can be, unless routes nest 200 deep.
-- That the check before saving finds just the files that begin as a program does.
-- Which line is blamed for a mistake in reading or a mat that nobody fetches, and that each errand is
-  given the line that it's written on. A sample program with every kind of line and errand is damaged a
-  word at a time, and has to be drawn or to blame exactly the line that's expected.
-- That each errand does what its words say, in its turn, and how routes are repeated, mirrored, turned,
-  grown and nested. That includes where a walk by the compass is aimed, and that a walk is straight.
-  Generated programs without routes are compared with a beat-by-beat model, in all eight storms, with
-  stacks of woven mats, slanting walks and impossible errands. Generated routes are compared with their
-  walks, spelled out.
-- That a call reaches each woman of a company at the right beat and in her own place, which decide when
-  her turn is due. Also which woman an explanation names, and how routes are fanned out and paired. The
-  model's programs call companies too, and each has to leave the same picture as it does with every
-  woman's mats, errands and waits written out. The generated routes are followed by one, two, four or
-  eight women.
-- That the beat that's written after a `fetch` reaches each woman unchanged, in a company or a route.
-  The model's programs fetch at a beat too, and have to leave the same picture as they do with plain
-  waits and fetches.
-- That the five examples keep their pictures and timetables as the language grows.
-- That the streaks run with the wind.
-- Handing the rainfall on to be shaded, turning shades into colors and SVG, and the timetable. All 256
-  colors are tested to be in order.
+These are only tested:
+- The check before saving finds just the files that begin as a program does.
+- The timetable lists the evening's lifts and homecomings.
+- The five examples keep their pictures and timetables as the language grows, and the first picture on
+  this page runs as shown.
