@@ -122,8 +122,8 @@ pub fn Roster.look_up_members(self, edit line: Line) -> Set<Int> {
 // An "a" doesn't matter anywhere else, but before or after a woman's name in a list it was probably
 // meant as one, and leaving it out would miscount them.
 fn refuse_article(line: Line) {
-  if line.left_out().first_where(word => word is "A" | "a") is some(article) {
-    fail not_a_name(line, article, "is a word that doesn't matter")
+  if line.left_out().first_where(word => word.text is "A" | "a") is some(article) {
+    fail not_a_name(line, article.text, "is a word that doesn't matter")
   }
 }
 

@@ -18,7 +18,7 @@ pub type Line {
   next: Size = 0,  // the position of the next word that matters
 }
 
-data Word { text: Text, is_courtesy: Bool }
+pub data Word { text: Text, is_courtesy: Bool }
 
 // A line, and the indented lines under it.
 pub data Paragraph { head: Line, body: List<Line> = [] }
@@ -134,10 +134,10 @@ fn Line.skip(self, from: Size, count: Size) -> Size {
 }
 
 // Returns the courtesies that come between the last word that was read and the next.
-pub fn Line.left_out(self) -> List<Text> {
+pub fn Line.left_out(self) -> [Word] {
   var start = @next
   while start > 0 and @words[start - 1].is_courtesy { start -= 1 }
-  @words[start..@next].map(word => word.text)
+  @words[start..@next]
 }
 
 // Says that `wanted` should have come next.

@@ -13,10 +13,12 @@ test "punctuation, courtesies and comments are left out" {
 
 test "the courtesies just before the next word can still be seen" {
   var line = first_line("Please, Ina, walk and then, a, wait the")
-  expect line.left_out() == ["Please"] and line.has_more_than(2) and not line.has_more_than(3)
+  expect line.left_out().map(it => it.text) == ["Please"]
+    and line.has_more_than(2)
+    and not line.has_more_than(3)
   expect line.eat("ina") and line.left_out().is_empty() and line.is_at("walk wait")
-  expect line.eat("walk") and line.left_out() == ["and", "then", "a"]
-  expect line.eat("wait") and line.left_out() == ["the"] and line.is_done()
+  expect line.eat("walk") and line.left_out().map(it => it.text) == ["and", "then", "a"]
+  expect line.eat("wait") and line.left_out().map(it => it.text) == ["the"] and line.is_done()
 }
 
 test "a phrase is only eaten whole" {
